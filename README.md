@@ -1,0 +1,3 @@
+# parity-rebuild
+
+Simulated backup nodes rebuild lost fragments from row and column parity.

@@ -1,0 +1,3 @@
+import ./parity
+
+fn main() {}
