@@ -1,3 +1,3 @@
-import ./parity
+import ./backup
 
 fn main() {}

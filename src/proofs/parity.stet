@@ -25,7 +25,7 @@ proof fn xor_is_linear(a: [Fragment], b: [Fragment], both: [Fragment], at: Int) 
   }
 }
 
-pub proof fn regroup(a: u8, b: u8, c: u8, d: u8) {
+proof fn regroup(a: u8, b: u8, c: u8, d: u8) {
   claim (a ^ b) ^ (c ^ d) == (a ^ c) ^ (b ^ d) by bits
 }
 
