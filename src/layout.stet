@@ -1,0 +1,106 @@
+// Which node holds each fragment of one grid.
+import random
+import ./cluster { Cluster, NodeId }
+import ./grid { Cell, Shape }
+
+pub type Layout {
+  pub readonly grid: Size,
+  pub readonly shape: Shape,
+  pub readonly homes: List<List<NodeId?>>,  // By row and column. A lost fragment has none.
+}
+  claim @homes.size == @shape.rows and @homes.all(row => row.size == @shape.columns)
+
+  // No node has two fragments from the same row.
+  claim every row in 0..@shape.rows {
+    every a in 0..@shape.columns {
+      every b in 0..a { @homes[row][a] is none or @homes[row][a] != @homes[row][b] }
+    }
+  }
+
+  // No node has two fragments from the same column.
+  claim every column in 0..@shape.columns {
+    every a in 0..@shape.rows {
+      every b in 0..a {
+        @homes[a][column] is none or @homes[a][column] != @homes[b][column]
+      }
+    }
+  }
+
+pub fn Layout.empty(grid: Size, shape: Shape) -> Layout {
+  row: List<NodeId?> = List.filled(shape.columns, none)
+  Layout { grid, shape, homes: List.filled(shape.rows, row) }
+}
+
+// Spreads a grid over the nodes at random. Each row and each column gets an offset of its own, and
+// a cell's node is found by adding its two, so no node comes up twice along a line.
+pub fn scatter(grid: Size, shape: Shape, cluster: Cluster, edit rng: random.Rng) -> Layout {
+  require cluster.size() >= max(shape.rows, shape.columns)
+
+  count = cluster.size()
+  row_offsets = distinct_offsets(shape.rows, count, edit rng)
+  column_offsets = distinct_offsets(shape.columns, count, edit rng)
+  var homes = List<List<NodeId?>>()
+  for row in 0..shape.rows {
+    invariant homes.size == row and homes.all(each => each.size == shape.columns)
+    invariant every done in 0..row {
+      every column in 0..shape.columns {
+        homes[done][column]
+          == cluster.node_at(rotate(row_offsets[done], column_offsets[column], count))
+      }
+    }
+
+    homes.push(List.filled_by(shape.columns, column => {
+      some(cluster.node_at(rotate(row_offsets[row], column_offsets[column], count)))
+    }))
+  }
+
+  Layout { grid, shape, homes }
+}
+
+fn distinct_offsets(count: Size, limit: Size, edit rng: random.Rng) -> List<Size> {
+  require count <= limit
+  claim result.size == count and result.all(offset => offset < limit)
+  claim every a in 0..count {
+    every b in 0..a { result[a] != result[b] }
+  }
+
+  var offsets = List<Size>()
+  while offsets.size < count {
+    offset = rng.below(limit)
+    if not offsets.has(offset) { offsets.push(offset) }
+  }
+
+  offsets
+}
+
+// Adds two offsets on a ring.
+fn rotate(a: Size, b: Size, ring_size: Size) -> Size {
+  if a + b < ring_size { a + b } else { a + b - ring_size }
+}
+
+pub fn Layout.home(self, cell: Cell) -> NodeId? { @homes[cell.row][cell.column] }
+
+pub fn Layout.lost(self) -> List<Cell> { @shape.cells(@grid).filter(cell => @home(cell) is none) }
+
+// Whether the node has nothing from this cell's row or column.
+pub fn Layout.allows(self, cell: Cell, node: NodeId) -> Bool {
+  @homes[cell.row].all(home => home != node) and @homes.all(row => row[cell.column] != node)
+}
+
+pub fn Layout.place(edit self, cell: Cell, node: NodeId) {
+  proved require @shape.has(cell) and @home(cell) is none and @allows(cell, node)
+  claim @grid == old @grid and @shape == old @shape
+  claim @homes
+    == (old @homes).with_item_at(cell.row, (old @homes)[cell.row].with_item_at(cell.column, node))
+
+  @homes[cell.row][cell.column] = node
+}
+
+// Forgets the fragments that were on these nodes.
+pub fn Layout.lose(edit self, failed: Set<NodeId>) {
+  for cell in @shape.cells(@grid) {
+    if @home(cell) is some(node) and failed.has(node) { @forget(cell) }
+  }
+}
+
+pub fn Layout.forget(edit self, cell: Cell) { @homes[cell.row][cell.column] = none }

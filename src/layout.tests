@@ -1,0 +1,36 @@
+type Side = Int where 1 <= it <= 6
+type Spare = Int where 0 <= it <= 5
+
+fn has_no_repeats(homes: [NodeId?]) -> Bool { Set.of(homes).size == homes.size }
+
+test "scattering needs no more nodes than the longest line has members" (
+  rows: Side,
+  columns: Side,
+  spare: Spare,
+  seed: u16,
+) {
+  var rng = random.new(seed)
+  cluster = Cluster { racks: 1, nodes_per_rack: max(rows, columns) + spare }
+  layout = scatter(0, Shape { rows, columns }, cluster, edit rng)
+  expect layout.lost().is_empty()
+  expect layout.homes.all(row => has_no_repeats(row))
+  for column in 0..columns { expect has_no_repeats(layout.homes.map(row => row[column])) }
+}
+
+test "a node is allowed only outside the rows and columns that it has a part of" {
+  node = NodeId { rack: 0, slot: 0 }
+  var layout = Layout.empty(0, Shape { rows: 2, columns: 3 })
+  layout.place(Cell { grid: 0, row: 0, column: 1 }, node)
+  allowed = layout.shape.cells(0).filter(cell => layout.allows(cell, node))
+  expect allowed.map(cell => (cell.row, cell.column)) == [(1, 0), (1, 2)]
+}
+
+test "a failed node loses its fragments, and nobody else does" (seed: u16) {
+  var rng = random.new(seed)
+  cluster = Cluster { racks: 2, nodes_per_rack: 3 }
+  failed = cluster.node_at(1)
+  before = scatter(3, Shape { rows: 4, columns: 5 }, cluster, edit rng)
+  var after = copy before
+  after.lose(Set.of([failed]))
+  expect after.lost() == before.shape.cells(3).filter(cell => before.home(cell) == failed)
+}
