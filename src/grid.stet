@@ -18,6 +18,8 @@ pub fn Shape.has(self, cell: Cell) -> Bool { cell.row < @rows and cell.column < 
 
 // Returns one grid's cells, row by row.
 pub fn Shape.cells(self, grid: Size) -> List<Cell> {
+  claim result.all(cell => cell.grid == grid and @has(cell))
+
   var cells = List<Cell>()
   for row in 0..@rows {
     for column in 0..@columns { cells.push(Cell { grid, row, column }) }

@@ -80,6 +80,19 @@ fn rotate(a: Size, b: Size, ring_size: Size) -> Size {
 
 pub fn Layout.home(self, cell: Cell) -> NodeId? { @homes[cell.row][cell.column] }
 
+pub spec fn Layout.holds(self, cell: Cell, node: NodeId) -> Bool {
+  cell.grid == @grid and @shape.has(cell) and @home(cell) == node
+}
+
+// Every fragment that had a home in the earlier layout is still there.
+pub spec fn Layout.extends(self, earlier: Layout) -> Bool {
+  @grid == earlier.grid and @shape == earlier.shape and every row in 0..@shape.rows {
+    every column in 0..@shape.columns {
+      earlier.homes[row][column] is none or @homes[row][column] == earlier.homes[row][column]
+    }
+  }
+}
+
 pub fn Layout.lost(self) -> List<Cell> { @shape.cells(@grid).filter(cell => @home(cell) is none) }
 
 // Whether the node has nothing from this cell's row or column.

@@ -1,0 +1,137 @@
+// Finds which repairs unlock others, and picks a line and a new home for each.
+import ./cluster { NodeId }
+import ./grid { Axis, Cell }
+import ./layout { Layout }
+
+// One input of a repair: a member of the line, and the node that holds it.
+pub data Source { position: Size, node: NodeId }
+
+pub data Repair {
+  target: Cell,
+  axis: Axis,
+  sources: List<Source>,
+  home: NodeId,
+  stage: Size,  // Stage 1 reads only survivors. Each later stage needs the one before it.
+}
+
+// The work that's planned is remembered from one grid to the next, so that it can be spread out.
+pub type Planner {
+  working: List<NodeId>,
+  link_load: Map<Size, Int> = Map(),    // The pieces that will enter or leave each rack.
+  node_load: Map<NodeId, Int> = Map(),  // The fragments that each node will be given.
+}
+
+// A line whose other members all have homes.
+data Route { axis: Axis, sources: List<Source> }
+
+// Lower is better, and the first part that differs decides. See `Planner.cost`.
+type Cost = (Int, Int, Int)
+
+pub fn Planner.new(working: [NodeId]) -> Planner { Planner { working: copy working } }
+
+// Plans every repair that it can in one grid, and records the new homes in the layout. Each repair
+// is listed after those that it needs.
+pub fn Planner.plan(edit self, edit layout: Layout) -> List<Repair> {
+  // The layout ends up with the survivors and the new homes, so its rule covers them all together.
+  claim layout.extends(old layout)
+  claim every repair in result { layout.holds(repair.target, repair.home) }
+
+  var repairs = List<Repair>(), stage = 1
+  loop {
+    invariant layout.extends(old layout)
+    invariant every repair in repairs { layout.holds(repair.target, repair.home) }
+
+    planned = @plan_stage(edit layout, stage)
+    if planned.is_empty() { return repairs }
+    repairs.append(planned)
+    stage += 1
+  }
+}
+
+fn Planner.plan_stage(edit self, edit layout: Layout, stage: Size) -> List<Repair> {
+  claim layout.extends(old layout)
+  claim every repair in result { layout.holds(repair.target, repair.home) }
+
+  // A stage reads only what existed when it began, which keeps the chains as short as they can be.
+  before = copy layout
+  var repairs = List<Repair>()
+  for target in before.shape.cells(before.grid) {
+    invariant layout.extends(before)
+    invariant every repair in repairs { layout.holds(repair.target, repair.home) }
+
+    if layout.home(target) is not none { continue }
+    routes = Axis.all.filter_map(axis => route_to(before, target, axis))
+    repair = @cheapest_repair(layout, target, routes, stage) else continue
+    layout.place(target, repair.home)
+    @add_load(repair)
+    repairs.push(repair)
+  }
+
+  repairs
+}
+
+fn route_to(layout: Layout, target: Cell, axis: Axis) -> Route? {
+  line = layout.shape.line_through(target, axis)
+  var sources = List<Source>()
+  for position in 0..line.length {
+    if position == target.position(axis) { continue }
+    sources.push(Source { position, node: try layout.home(line.member(position)) })
+  }
+
+  Route { axis, sources }
+}
+
+fn Planner.cheapest_repair(
+  self,
+  layout: Layout,
+  target: Cell,
+  routes: [Route],
+  stage: Size,
+) -> Repair? {
+  claim if result is some(repair) {
+    repair.target == target and layout.allows(target, repair.home)
+  }
+
+  var best: Repair? = none, lowest: Cost? = none
+  for route in routes {
+    invariant if best is some(repair) {
+      repair.target == target and layout.allows(target, repair.home)
+    }
+
+    racks = racks_of(route.sources)
+    for home in @working {
+      invariant if best is some(repair) {
+        repair.target == target and layout.allows(target, repair.home)
+      }
+
+      cost = @cost(racks, home)
+      if lowest is some(to_beat) and cost >= to_beat { continue }
+      if not layout.allows(target, home) { continue }
+      best = Repair { target, axis: route.axis, sources: route.sources, home, stage }
+      lowest = cost
+    }
+  }
+
+  best
+}
+
+// Prefers the fewest pieces between racks, then the quietest rack link, then the least used node.
+fn Planner.cost(self, source_racks: Set<Size>, home: NodeId) -> Cost {
+  crossings = source_racks.size - if source_racks.has(home.rack) { 1 } else { 0 }
+  (crossings, @link_load.get(home.rack) else 0, @node_load.get(home) else 0)
+}
+
+fn Planner.add_load(edit self, repair: Repair) {
+  @node_load.increment(repair.home)
+  for rack in repair.remote_racks() {
+    @link_load.increment(rack)
+    @link_load.increment(repair.home.rack)
+  }
+}
+
+fn racks_of(sources: [Source]) -> Set<Size> { Set.of(sources.map(source => source.node.rack)) }
+
+// Each of these racks has to send the home one combined piece.
+pub fn Repair.remote_racks(self) -> Set<Size> {
+  racks_of(@sources).filter(rack => rack != @home.rack)
+}

@@ -1,0 +1,52 @@
+import ./cluster { Cluster }
+import ./fixtures { cell, drawn, node }
+
+// Plans a drawing's repairs, on three racks of five nodes unless others are given.
+fn plan_for(
+  rows: [Str],
+  working: [NodeId] = Cluster { racks: 3, nodes_per_rack: 5 }.nodes(),
+) -> List<Repair> {
+  var layout = drawn(rows), planner = Planner.new(working)
+  planner.plan(edit layout)
+}
+
+test "an intact grid needs no repairs" { expect plan_for(["a0 a1", "a1 a0"]).is_empty() }
+
+test "one repair unlocks the next" {
+  repairs = plan_for(["-- -- a0", "a0 -- --", "a1 a2 a3"])
+  expect repairs.map(repair => (repair.target, repair.stage))
+    == [(cell(0, 0), 1), (cell(1, 2), 1), (cell(0, 1), 2), (cell(1, 1), 2)]
+
+  // The second stage reads from the homes that the first one picked.
+  expect repairs[2].sources.has(Source { position: 0, node: repairs[0].home })
+}
+
+test "four corners of a rectangle block each other, but not the rest" {
+  repairs = plan_for(["-- -- a0", "-- -- a1", "a2 a3 --"])
+  expect repairs.map(repair => repair.target) == [cell(2, 2)]
+}
+
+test "the line and the home are those that send the least between racks" {
+  [by_row] = plan_for(["-- c0 c1", "a0 a1 a2", "b0 b1 b2"]) else panic("expected one repair")
+  expect by_row.axis == :row and by_row.home == node(2, 2) and by_row.remote_racks().is_empty()
+
+  [by_column] = plan_for(["-- a0 c0", "b0 a1 a2", "b1 c1 c2"]) else panic("expected one repair")
+  expect by_column.axis == :column and by_column.home == node(1, 2)
+}
+
+test "repairs that cost the same go to the quieter rack, and to the less used node" {
+  var planner = Planner.new(Cluster { racks: 3, nodes_per_rack: 5 }.nodes()), homes = List<NodeId>()
+  between_a_and_c = ["-- a0 c0", "a1 c0 a0", "c1 a1 c2"]
+  between_a_and_b = ["-- a0 b0", "a1 b0 a0", "b1 a1 b2"]
+  for drawing in [between_a_and_c, between_a_and_b, between_a_and_b] {
+    var layout = drawn(drawing)
+    homes.extend(planner.plan(edit layout).map(repair => repair.home))
+  }
+
+  expect homes == [node(0, 2), node(1, 2), node(1, 3)]
+}
+
+test "a fragment stays lost if every node has a part of its row or column" {
+  expect plan_for(["-- a0", "a1 a2"], [node(0, 0), node(0, 1)]).is_empty()
+  expect plan_for(["-- a0", "a1 a2"], [node(0, 0), node(0, 1), node(0, 2)])[0].home == node(0, 2)
+}
