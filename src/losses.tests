@@ -1,0 +1,64 @@
+import ./cluster { Cluster, NodeId }
+import ./fixtures { cell, drawn, node }
+import ./grid { Shape }
+import ./planner { Planner }
+
+fn losses_after_planning(take layout: Layout, working: [NodeId]) -> Losses? {
+  var planner = Planner.new(working)
+  _ = planner.plan(edit layout)
+  diagnose(layout)
+}
+
+test "a lack of homes isn't blamed on the parity" {
+  // Only a0 works, and it has a part of the first row. The second row's fragment can go there.
+  losses = losses_after_planning(drawn(["-- -- a0", "-- a1 a2", "a3 a4 a5"]), [node(0, 0)])
+  expect losses == Losses { grid: 0, unrecoverable: [], unplaced: [cell(0, 0), cell(0, 1)] }
+}
+
+test "a fragment that joins two rectangles is stuck with them" {
+  rows = ["-- -- -- a0", "-- -- a0 a1", "a0 a1 -- --", "a1 a0 -- --"]
+  losses = losses_after_planning(drawn(rows), [node(1, 0)]) else panic("expected losses")
+  expect losses.unrecoverable == drawn(rows).lost()
+}
+
+// The model describes a set of cells in a grid of 3 rows and 4 columns by a bit for each.
+const row_masks = [0x00f, 0x0f0, 0xf00]
+const column_masks = [0x111, 0x222, 0x444, 0x888]
+
+// A set is a deadlock if no row or column has exactly one of its cells. No repair can be the first
+// to rebuild one of them, so the cells that can't be recovered are those in a lost deadlock.
+fn is_deadlock(set: Int) -> Bool {
+  row_masks.all(mask => (set & mask).count_ones() != 1)
+    and column_masks.all(mask => (set & mask).count_ones() != 1)
+}
+
+fn has_cell(set: Int, each: Cell) -> Bool { (set & (1 << (each.row * 4 + each.column))) != 0 }
+
+test "for every way to damage a small grid, the plan leaves only what no order could repair" {
+  shape = Shape { rows: 3, columns: 4 }
+  nodes = Cluster { racks: 3, nodes_per_rack: 4 }.nodes()
+  deadlocks = List.filled_by(4096, set => set).filter(set => is_deadlock(set))
+  for lost in 0..4096 {
+    var stuck = 0
+    for deadlock in deadlocks {
+      if (deadlock & lost) == deadlock { stuck |= deadlock }
+    }
+
+    var layout = Layout.empty(0, shape)
+    for index, each in shape.cells(0) {
+      if not has_cell(lost, each) { layout.place(each, nodes[index]) }
+    }
+
+    unrecoverable = shape.cells(0).filter(each => has_cell(stuck, each))
+    expected: Losses? = if stuck == 0 {
+      none
+    } else {
+      Losses { grid: 0, unrecoverable, unplaced: [] }
+    }
+
+    expect losses_after_planning(layout, nodes) == expected
+
+    // With nowhere to put anything, the same cells are the ones that parity can't reach.
+    expect (losses_after_planning(layout, [])?.unrecoverable else []) == unrecoverable
+  }
+}
