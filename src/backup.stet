@@ -60,6 +60,12 @@ pub proof fn line_is_balanced(backup: Backup, cell: Cell, axis: Axis) {
   claim backup.matches(cell, backup.members(cell, axis)[cell.position(axis)])
 }
 
+pub proof fn member_matches(backup: Backup, cell: Cell, axis: Axis, position: Size, bytes: [u8]) {
+  require backup.has(cell)
+  require backup.matches(backup.shape.line_through(cell, axis).member(position), bytes)
+  claim position < backup.members(cell, axis).size and bytes == backup.members(cell, axis)[position]
+}
+
 test "a seed gives the same data each time, and every cell has a fragment" {
   shape = Shape { rows: 3, columns: 4 }
   var first = random.new(7), second = random.new(7)
