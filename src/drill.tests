@@ -1,0 +1,115 @@
+import ./fixtures { node }
+
+// Small drills of every kind, from roomy clusters to those with no node to spare.
+data Sample {
+  racks: Few,
+  spare_slots: Spare,
+  rows: Side,
+  columns: Side,
+  failures: Spare,
+  max_running: Few,
+  seed: u16,
+}
+
+type Few = Int where 1 <= it <= 4
+type Spare = Int where 0 <= it <= 5
+type Side = Int where 2 <= it <= 5
+
+fn Sample.drill(self, faults: Faults, time_limit: Duration = 1h) -> Drill {
+  cluster = Cluster {
+    racks: @racks,
+    nodes_per_rack: max(@rows, @columns).ceil_div(@racks) + @spare_slots,
+  }
+
+  var rng = random.new(@seed)
+  Drill {
+    cluster,
+    shape: Shape { rows: @rows, columns: @columns },
+    grid_count: 3,
+    fragment_size: 4,
+    failed: Set.of(rng.sample(cluster.nodes(), @failures)),
+    faults,
+    max_running: @max_running,
+    time_limit,
+    seed: @seed,
+  }
+}
+
+fn Outcome.accounts_for_every_fragment(self) -> Bool {
+  var cells = (@restored + @unfinished).map(repair => repair.target)
+  for each in @losses { cells.append(each.unrecoverable + each.unplaced) }
+  cells.size == @lost_count and Set.of(cells).size == @lost_count
+}
+
+test "without faults, a repair sends one piece out of each other rack that it reads" (
+  sample: Sample,
+) {
+  outcome = sample.drill(Faults {}).run()
+  expect outcome.unfinished.is_empty() and outcome.accounts_for_every_fragment()
+
+  var crossings = 0, inputs = 0
+  for repair in outcome.restored {
+    for rack in 0..sample.racks {
+      is_read = repair.sources.any(source => source.node.rack == rack)
+      if is_read and rack != repair.home.rack { crossings += 1 }
+    }
+
+    inputs += repair.sources.size
+  }
+
+  expect outcome.traffic.bytes_between_racks == 4 * crossings
+  expect outcome.traffic.bytes_within_racks == 4 * (inputs - crossings)
+  expect outcome.traffic.sent == 2 * (inputs + outcome.restored.size)
+}
+
+// Whether a drill ends in time under heavier loss is luck. The next test covers those.
+type Survivable = Int where 0 <= it <= 80
+
+test "a faulty network restores just what a sound one does" (
+  sample: Sample,
+  loss: Survivable,
+  duplicate: network.Percent,
+  late: network.Percent,
+) {
+  faulty = sample.drill(Faults { loss, duplicate, late }).run()
+  expect faulty.unfinished.is_empty()
+  expect faulty.restored == sample.drill(Faults {}).run().restored
+}
+
+test "a drill that's cut short accounts for every fragment" (
+  sample: Sample,
+  faults: Faults,
+  ms: u8,
+) {
+  outcome = sample.drill(faults, Duration.from_ms(Int(ms) * 10)).run()
+  expect outcome.accounts_for_every_fragment()
+  if faults.loss == 100 or ms == 0 { expect outcome.restored.is_empty() }
+}
+
+test "new homes work, and one is always found among as many nodes as a row and column span" (
+  sample: Sample,
+) {
+  drill = sample.drill(Faults {})
+  outcome = drill.run()
+  expect outcome.restored.all(repair => not drill.failed.has(repair.home))
+  if drill.cluster.size() - drill.failed.size >= sample.rows + sample.columns - 1 {
+    expect outcome.losses.all(each => each.unplaced.is_empty())
+  }
+}
+
+test "long chains finish after a rack fails, when most messages come twice and many are lost" {
+  outcome = Drill {
+    cluster: Cluster { racks: 4, nodes_per_rack: 6 },
+    shape: Shape { rows: 7, columns: 7 },
+    grid_count: 30,
+    fragment_size: 16,
+    failed: Set.of(List.filled_by(6, slot => node(0, slot))),
+    faults: Faults { loss: 30, duplicate: 90, late: 30 },
+    max_running: 32,
+    time_limit: 1h,
+    seed: 1,
+  }.run()
+
+  expect outcome.unfinished.is_empty() and outcome.accounts_for_every_fragment()
+  expect outcome.restored.any(repair => repair.stage >= 3) and not outcome.losses.is_empty()
+}
