@@ -20,5 +20,17 @@ pub fn Cluster.node_at(self, index: Size) -> NodeId {
 
 pub fn Cluster.nodes(self) -> List<NodeId> { List.filled_by(@size(), index => @node_at(index)) }
 
+// Returns the node that's called r2n5, say, or all the nodes in r2. Any other name matches none.
+pub fn Cluster.named(self, name: Str) -> List<NodeId> {
+  @nodes().filter(node => name == node.text() or name == "r{node.rack}")
+}
+
 expect Cluster { racks: 2, nodes_per_rack: 2 }.nodes().map(node => node.text()).join(" ")
   == "r0n0 r0n1 r1n0 r1n1"
+
+test "a name means one node or one rack, and not those whose names start with it" {
+  cluster = Cluster { racks: 12, nodes_per_rack: 12 }
+  expect cluster.named("r1n1") == [NodeId { rack: 1, slot: 1 }]
+  expect cluster.named("r1") == List.filled_by(12, slot => NodeId { rack: 1, slot })
+  expect cluster.named(each("", "r", "r12", "r1n12", "r1n", "1")).is_empty()
+}

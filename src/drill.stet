@@ -31,8 +31,10 @@ pub data Outcome {
   traffic: Traffic,
 }
 
+pub fn Outcome.is_complete(self) -> Bool { @restored.size == @lost_count }
+
 // Each use of chance has a stream of its own, so that other faults leave the same layout and plan.
-type Chance = contents | placement | failures | delivery
+pub type Chance = contents | placement | failures | delivery
 
 pub fn rng_for(seed: Int, purpose: Chance) -> random.Rng { random.stream(seed, Int(purpose)) }
 

@@ -1,3 +1,112 @@
-import ./backup
+// The command: reads a drill from its options, runs it, and prints the report.
+import cli
+import io
+import ./cluster { Cluster, NodeId }
+import ./drill { Drill }
+import ./grid { Count, Shape }
+import ./network { Faults, Percent }
+import ./report
 
-fn main() {}
+const default_failures = 3
+
+// Backs up random data on simulated nodes, fails some of their disks, and rebuilds what was lost
+// from row and column parity. Exits with 1 if anything is still missing.
+data Options {
+  grids: Size = 100,            // how many grids to back up
+  rows: Count = 6,              // rows of data in a grid, before parity
+  columns: Count = 6,           // columns of data in a grid, before parity
+  fragment_size: Count = 4096,  // bytes in a fragment
+  racks: Count = 4,             // how many racks there are
+  nodes_per_rack: Count = 6,    // how many nodes each rack has
+  named_failures: List<Text>,   // fail a node such as r0n2, or a rack such as r1
+  fail_random: Size?,           // also fail N random disks (3 if there's no --fail)
+  loss: Percent = 5,            // how many messages are lost
+  duplicate: Percent = 5,       // how many arrive twice
+  late: Percent = 5,            // how many are held up, for as much as a second
+  parallel: Count = 32,         // how many repairs may run at once
+  time_limit: Duration = 1h,    // when to give up, in simulated time
+  seed: Int = 1,                // the same seed repeats the same run
+  plan: Bool,                   // list every repair
+}
+
+Options is cli.Cli {
+  named_failures as "--fail NAME",
+  loss as "--loss PERCENT",
+  duplicate as "--duplicate PERCENT",
+  late as "--late PERCENT"
+}
+
+fn invalid(message: LogLine) -> cli.Error { cli.invalid("parity-rebuild", message) }
+
+// Whether that many things could ever be held in memory.
+fn is_addressable(factors: [Int]) -> Bool {
+  var product = 1
+  for factor in factors {
+    product = product.checked_mul(factor) else return false
+    if Count.of(product) is none { return false }
+  }
+
+  true
+}
+
+fn Options.drill(self) -> Drill {
+  if not is_addressable([@rows + 1, @columns + 1, @fragment_size, max(@grids, 1)]) {
+    fail invalid("the backup is too large to hold in memory")
+  }
+
+  if not is_addressable([@racks, @nodes_per_rack]) {
+    fail invalid("there are too many nodes to hold in memory")
+  }
+
+  cluster = Cluster { racks: @racks, nodes_per_rack: @nodes_per_rack }
+  shape = Shape { rows: @rows + 1, columns: @columns + 1 }
+  needed = max(shape.rows, shape.columns)
+  if cluster.size() < needed {
+    fail invalid("it takes {needed} nodes to keep a row's or a column's fragments apart")
+  }
+
+  Drill {
+    cluster,
+    shape,
+    grid_count: @grids,
+    fragment_size: @fragment_size,
+    failed: @failures(cluster),
+    faults: Faults { loss: @loss, duplicate: @duplicate, late: @late },
+    max_running: @parallel,
+    time_limit: @time_limit,
+    seed: @seed,
+  }
+}
+
+fn Options.failures(self, cluster: Cluster) -> Set<NodeId> {
+  var failed = Set<NodeId>()
+  for name in @named_failures {
+    nodes = cluster.named(name)
+    if nodes.is_empty() { fail invalid("there's no node or rack called {name}") }
+    failed.extend(nodes)
+  }
+
+  working = cluster.nodes().filter(node => not failed.has(node))
+  count = @fail_random else if @named_failures.is_empty() { default_failures } else { 0 }
+  if count > working.size {
+    fail invalid("can't fail {count} of {working.size} working disks")
+  }
+
+  var rng = drill.rng_for(@seed, :failures)
+  failed.extend(rng.sample(working, count))
+  failed
+}
+
+fn main() -> u8 {
+  options = cli.read<Options>("parity-rebuild") catch e { return cli.report(e) }
+  exercise = options.drill() catch e { return cli.report(e) }
+  outcome = exercise.run()
+
+  listing = if options.plan { report.repairs(outcome) } else { "" }
+  gap = if listing.is_empty() { "" } else { "\n" }
+  io.with_stdout(add => add("{listing}{gap}{report.summary(exercise, outcome)}")) catch e {
+    return io.report(3, "parity-rebuild: the output is incomplete: {e}")
+  }
+
+  if outcome.is_complete() { 0 } else { 1 }
+}

@@ -1,0 +1,90 @@
+// These tests run the real main on a simulated machine.
+import server/scenarios { CommandResult, run_command }
+
+const small = "--grids 1 --rows 3 --columns 3 --racks 3 --nodes-per-rack 3 --fragment-size 10"
+
+fn with_tool(scene: fn()) { scenarios.run(main, autostart: false, scene) }
+
+fn refusal(message: Str) -> CommandResult {
+  CommandResult { exit_code: 2, stderr: "parity-rebuild: {message} (see --help)\n" }
+}
+
+test "a rack is rebuilt over a sound network, with just the traffic that was planned"
+    with scenarios {
+  stdout = """
+    grid 0 stage 1: (0,3) to r2n1 by row from r2n0 r0n0 r0n2
+    grid 0 stage 1: (1,1) to r0n1 by row from r0n2 r2n1 r2n2
+    grid 0 stage 1: (2,0) to r0n1 by row from r2n0 r2n2 r0n0
+    grid 0 stage 1: (3,0) to r2n2 by row from r2n1 r0n0 r0n1
+
+    Failed disks     r1n0 r1n1 r1n2
+    Lost             4 fragments, 40 bytes
+    Restored         4 fragments, 40 bytes
+    Chained repairs  none
+    Unrecoverable    0 fragments, 0 bytes in 0 grids
+
+    Within racks       80 bytes
+    Between racks      40 bytes
+      as planned       40 bytes
+      if not combined  80 bytes
+    Busiest link       r0, 40 bytes
+    Messages           32 sent, 0 lost, 0 duplicated, 0 late
+
+    """
+  with_tool(() => {
+    expect run_command("{small} --fail r1 --plan --loss 0 --duplicate 0 --late 0")
+      == CommandResult { stdout }
+  })
+}
+
+test "it exits with 1 for each reason that a fragment can stay lost" with scenarios {
+  tiny = "--grids 1 --rows 1 --columns 1 --racks 1 --nodes-per-rack 2"
+  with_tool(() => {
+    for (arguments, line) in [
+      ("{tiny} --fail r0", "grid 0 is unrecoverable: (0,0) (0,1) (1,0) (1,1)\n"),
+      ("{tiny} --fail r0n0", "Short of homes   2 fragments, 8,192 bytes\n"),
+      ("{small} --fail r1 --loss 100 --time-limit 5s", "Out of time      4 fragments, 40 bytes\n"),
+    ] {
+      result = run_command(arguments)
+      expect result.exit_code == 1 and result.stdout.contains(line)
+    }
+  })
+}
+
+test "named failures take the place of the random ones, unless both are asked for" with scenarios {
+  with_tool(() => {
+    for (arguments, count) in [
+      ("", 3),
+      ("--fail r0n1", 1),
+      ("--fail r0n1 --fail r0", 3),
+      ("--fail r0 --fail-random 6", 9),
+    ] {
+      expect run_command("{small} {arguments}").stdout.lines()[0].words().count() == 2 + count
+    }
+
+    intact = run_command("{small} --fail-random 0")
+    expect intact.exit_code == 0 and intact.stdout.starts_with("Failed disks     none\n")
+  })
+}
+
+test "a seed repeats its run" with scenarios {
+  with_tool(() => {
+    first = run_command("{small} --seed 5 --plan")
+    expect run_command("{small} --seed 5 --plan") == first
+    expect run_command("{small} --seed 6 --plan") != first
+  })
+}
+
+test "drills that can't be run are refused" with scenarios {
+  with_tool(() => {
+    expect run_command("--fail r4") == refusal("there's no node or rack called r4")
+    expect run_command("--fail r0 --fail-random 19") == refusal("can't fail 19 of 18 working disks")
+    expect run_command("--racks 1")
+      == refusal("it takes 7 nodes to keep a row's or a column's fragments apart")
+    expect run_command("--rows 281474976710656")
+      == refusal("the backup is too large to hold in memory")
+    expect run_command("--racks 281474976710656 --nodes-per-rack 281474976710656")
+      == refusal("there are too many nodes to hold in memory")
+    expect run_command("--loss 101") == refusal("--loss must be 0 to 100")
+  })
+}
