@@ -24,7 +24,7 @@ data Options {
   duplicate: Percent = 5,       // how many arrive twice
   late: Percent = 5,            // how many are held up, for as much as a second
   parallel: Count = 32,         // how many repairs may run at once
-  time_limit: Duration = 1h,    // when to give up, in simulated time
+  time_limit: Duration = 24h,   // when to give up, in simulated time
   seed: Int = 1,                // the same seed repeats the same run
   plan: Bool,                   // list every repair
 }

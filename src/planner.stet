@@ -16,7 +16,7 @@ pub data Repair {
 
 // The work that's planned is remembered from one grid to the next, so that it can be spread out.
 pub type Planner {
-  working: List<NodeId>,
+  working: Map<Size, List<NodeId>>,     // By rack.
   link_load: Map<Size, Int> = Map(),    // The pieces that will enter or leave each rack.
   node_load: Map<NodeId, Int> = Map(),  // The fragments that each node will be given.
 }
@@ -24,10 +24,13 @@ pub type Planner {
 // A line whose other members all have homes.
 data Route { axis: Axis, sources: List<Source> }
 
-// Lower is better, and the first part that differs decides. See `Planner.cost`.
+// The pieces that cross between racks, the load on the home's link, and the load on the home. Lower
+// is better, and the first part that differs decides.
 type Cost = (Int, Int, Int)
 
-pub fn Planner.new(working: [NodeId]) -> Planner { Planner { working: copy working } }
+pub fn Planner.new(working: [NodeId]) -> Planner {
+  Planner { working: working.group_by(node => node.rack) }
+}
 
 // Plans every repair that it can in one grid, and records the new homes in the layout. Each repair
 // is listed after those that it needs.
@@ -94,31 +97,24 @@ fn Planner.cheapest_repair(
 
   var best: Repair? = none, lowest: Cost? = none
   for route in routes {
-    invariant if best is some(repair) {
-      repair.target == target and layout.allows(target, repair.home)
-    }
+    source_racks = racks_of(route.sources)
+    for rack, nodes in @working {
+      crossings = source_racks.size - if source_racks.has(rack) { 1 } else { 0 }
+      link_load = @link_load.get(rack) else 0
 
-    racks = racks_of(route.sources)
-    for home in @working {
-      invariant if best is some(repair) {
-        repair.target == target and layout.allows(target, repair.home)
+      // Even an unused node in this rack wouldn't win, so there's no need to look at any.
+      if lowest is some(to_beat) and (crossings, link_load, 0) >= to_beat { continue }
+      for home in nodes {
+        cost = (crossings, link_load, @node_load.get(home) else 0)
+        if lowest is some(to_beat) and cost >= to_beat { continue }
+        if not layout.allows(target, home) { continue }
+        best = Repair { target, axis: route.axis, sources: route.sources, home, stage }
+        lowest = cost
       }
-
-      cost = @cost(racks, home)
-      if lowest is some(to_beat) and cost >= to_beat { continue }
-      if not layout.allows(target, home) { continue }
-      best = Repair { target, axis: route.axis, sources: route.sources, home, stage }
-      lowest = cost
     }
   }
 
   best
-}
-
-// Prefers the fewest pieces between racks, then the quietest rack link, then the least used node.
-fn Planner.cost(self, source_racks: Set<Size>, home: NodeId) -> Cost {
-  crossings = source_racks.size - if source_racks.has(home.rack) { 1 } else { 0 }
-  (crossings, @link_load.get(home.rack) else 0, @node_load.get(home) else 0)
 }
 
 fn Planner.add_load(edit self, repair: Repair) {

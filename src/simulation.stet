@@ -14,6 +14,7 @@ pub type Simulation {
   pub readonly nodes: Map<NodeId, Node>,
   pub readonly network: Network,
   coordinator: Coordinator,
+  busy: Set<NodeId> = Set(),  // The nodes that are waiting for pieces. Only they need ticks.
 }
   claim every _, each in @nodes { each.original == @network.original }
 
@@ -55,14 +56,14 @@ pub fn Simulation.holds(self, id: NodeId, cell: Cell) -> Bool {
 }
 
 fn Simulation.is_quiet(self) -> Bool {
-  @network.is_empty() and @coordinator.is_idle() and @nodes.all((_, each) => each.is_idle())
+  @network.is_empty() and @coordinator.is_idle() and @busy.is_empty()
 }
 
 fn Simulation.tick(edit self) {
   claim @network.original == old @network.original
 
   @send_all(@coordinator.tick())
-  for id in @nodes.keys() {
+  for id in @busy.keys() {
     invariant @network.original == old @network.original
 
     @send_all(@nodes[id].tick())
@@ -77,7 +78,11 @@ fn Simulation.deliver_until(edit self, deadline: Duration) {
 
     replies = match envelope.to {
       :coordinator => @coordinator.receive(envelope)
-      :node(id) => @nodes[id].receive(envelope)
+      :node(id) => {
+        sent = @nodes[id].receive(envelope)
+        if @nodes[id].is_idle() { @busy.swap_remove(id) } else { @busy.add(id) }
+        sent
+      }
     }
 
     @send_all(replies)

@@ -13,11 +13,14 @@ expect_restored() {
   fi
 }
 
-# One disk never has two fragments of a line, so its loss can always be repaired.
+# One disk never has two fragments of a line, so its loss can always be repaired. A rack among
+# a thousand hardly ever has the four that it takes to block a repair.
 expect_restored --fail r0n0 --grids 20000 --fragment-size 64
 expect_restored --fail r0n0 --grids 20 --fragment-size 262144
 expect_restored --fail r0n0 --grids 1 --rows 300 --columns 300 --fragment-size 16 \
   --racks 20 --nodes-per-rack 40
+expect_restored --fail r0 --grids 20000 --rows 2 --columns 2 --fragment-size 16 \
+  --racks 1000 --nodes-per-rack 100
 expect_restored --fail r0n0 --loss 80 --duplicate 100 --late 50
 
 code=0
