@@ -24,9 +24,9 @@ pub type Planner {
 // A line whose other members all have homes.
 data Route { axis: Axis, sources: List<Source> }
 
-// The pieces that cross between racks, the load on the home's link, and the load on the home. Lower
-// is better, and the first part that differs decides.
-type Cost = (Int, Int, Int)
+// Whether another fragment needs the home, the pieces that cross between racks, the load on the
+// home's link, and the load on the home. Lower is better, and the first part that differs decides.
+type Cost = (Bool, Int, Int, Int)
 
 pub fn Planner.new(working: [NodeId]) -> Planner {
   Planner { working: working.group_by(node => node.rack) }
@@ -64,6 +64,7 @@ fn Planner.plan_stage(edit self, edit layout: Layout, stage: Size) -> List<Repai
 
     if layout.home(target) is not none { continue }
     routes = Axis.all.filter_map(axis => route_to(before, target, axis))
+    if routes.is_empty() { continue }
     repair = @cheapest_repair(layout, target, routes, stage) else continue
     layout.place(target, repair.home)
     @add_load(repair)
@@ -95,6 +96,7 @@ fn Planner.cheapest_repair(
     repair.target == target and layout.allows(target, repair.home)
   }
 
+  needed = @last_homes(layout, target)
   var best: Repair? = none, lowest: Cost? = none
   for route in routes {
     source_racks = racks_of(route.sources)
@@ -103,9 +105,9 @@ fn Planner.cheapest_repair(
       link_load = @link_load.get(rack) else 0
 
       // Even an unused node in this rack wouldn't win, so there's no need to look at any.
-      if lowest is some(to_beat) and (crossings, link_load, 0) >= to_beat { continue }
+      if lowest is some(to_beat) and (false, crossings, link_load, 0) >= to_beat { continue }
       for home in nodes {
-        cost = (crossings, link_load, @node_load.get(home) else 0)
+        cost = (needed.has(home), crossings, link_load, @node_load.get(home) else 0)
         if lowest is some(to_beat) and cost >= to_beat { continue }
         if not layout.allows(target, home) { continue }
         best = Repair { target, axis: route.axis, sources: route.sources, home, stage }
@@ -115,6 +117,35 @@ fn Planner.cheapest_repair(
   }
 
   best
+}
+
+// Returns each node that's the only possible home for another lost fragment in the target's row or
+// column. Giving it the target would strand that fragment.
+fn Planner.last_homes(self, layout: Layout, target: Cell) -> Set<NodeId> {
+  var needed = Set<NodeId>()
+  for axis in Axis.all {
+    line = layout.shape.line_through(target, axis)
+    for position in 0..line.length {
+      other = line.member(position)
+      if other == target or layout.home(other) is not none { continue }
+      if @only_home(layout, other) is some(node) { needed.add(node) }
+    }
+  }
+
+  needed
+}
+
+fn Planner.only_home(self, layout: Layout, cell: Cell) -> NodeId? {
+  var found: NodeId? = none
+  for _, nodes in @working {
+    for node in nodes {
+      if not layout.allows(cell, node) { continue }
+      if found is not none { return none }
+      found = node
+    }
+  }
+
+  found
 }
 
 fn Planner.add_load(edit self, repair: Repair) {

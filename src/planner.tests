@@ -50,3 +50,9 @@ test "a fragment stays lost if every node has a part of its row or column" {
   expect plan_for(["-- a0", "a1 a2"], [node(0, 0), node(0, 1)]).is_empty()
   expect plan_for(["-- a0", "a1 a2"], [node(0, 0), node(0, 1), node(0, 2)])[0].home == node(0, 2)
 }
+
+test "a repair pays for more traffic sooner than take another fragment's only home" {
+  // The first fragment would be cheapest on a1, but b0 is in the second one's column.
+  repairs = plan_for(["-- -- a0", "a2 b0 a3"], [node(0, 1), node(1, 0)])
+  expect repairs.map(repair => repair.home) == [node(1, 0), node(0, 1)]
+}
