@@ -11,4 +11,17 @@
 3. No node is given two fragments from the same row or column.
 4. A grid is called unrecoverable only if no order of row and column repairs would bring it back.
 5. Nothing is reported as restored unless it's on a working disk.
-6. Unless a message has to be sent again, a repair sends at most one piece out of each rack.
+6. On a network with no faults, a repair sends at most one piece out of each rack.
+
+## Other rules
+- A failed disk takes its node out of service. It's given no new fragments.
+- Parity fragments are rebuilt like any other, and count toward the bytes lost and restored.
+- An unrecoverable grid still gets every repair that's possible in it.
+- The first layout is random, and keeps a line's fragments on different nodes, but not in different racks. So losing a rack can make grids unrecoverable. A cluster with fewer nodes than the longest line is refused.
+- A repair is planned in the earliest stage that it can be, even if waiting would open a cheaper line.
+- The planner avoids a node that's another lost fragment's only possible home. Then it prefers the fewest pieces between racks, the least loaded rack link, and the node that has been given the least.
+- A fragment with no allowed home stays lost, and so does any that needs it. They're reported as "short of homes", and not as unrecoverable. That can't happen with as many working nodes as a row and a column have cells between them, which is 13 by default. With fewer, the planner may miss an assignment that would fit them all, since it never goes back on a choice.
+- The coordinator is in no rack and never fails, but its messages suffer the same faults.
+- A message takes 1 to 10 ms, and a late one up to a second more. Links have no limit on bandwidth. An unanswered request is repeated every 100 ms or so, until the time limit. Repairs that haven't been stored by then are reported as "out of time".
+- Traffic counts the bytes of each piece that a node sends, even if it's lost, and not the network's own duplicates. Other messages count as no bytes. A link's traffic is what enters and leaves its rack.
+- The network's faults never change the data, the layout, the failures or the plan that a seed gives.

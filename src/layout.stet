@@ -116,4 +116,4 @@ pub fn Layout.lose(edit self, failed: Set<NodeId>) {
   }
 }
 
-pub fn Layout.forget(edit self, cell: Cell) { @homes[cell.row][cell.column] = none }
+fn Layout.forget(edit self, cell: Cell) { @homes[cell.row][cell.column] = none }
