@@ -19,8 +19,6 @@ pub fn generate(
 ) -> Backup {
   var grids = List<List<List<Fragment>>>()
   for _ in 0..grid_count {
-    invariant every rows in grids { parity.has_parity(rows, shape, fragment_size) }
-
     content = List.filled_by(shape.rows - 1, _ => {
       List.filled_by(shape.columns - 1, _ => rng.bytes(fragment_size))
     })
@@ -58,12 +56,6 @@ pub proof fn line_is_balanced(backup: Backup, cell: Cell, axis: Axis) {
   claim parity.is_balanced(backup.members(cell, axis), backup.fragment_size)
   claim backup.members(cell, axis).size == backup.shape.line_through(cell, axis).length
   claim backup.matches(cell, backup.members(cell, axis)[cell.position(axis)])
-}
-
-pub proof fn member_matches(backup: Backup, cell: Cell, axis: Axis, position: Size, bytes: [u8]) {
-  require backup.has(cell)
-  require backup.matches(backup.shape.line_through(cell, axis).member(position), bytes)
-  claim position < backup.members(cell, axis).size and bytes == backup.members(cell, axis)[position]
 }
 
 test "a seed gives the same data each time, and every cell has a fragment" {

@@ -47,11 +47,7 @@ pub fn Node.new(id: NodeId, original: Backup, cells: [Cell]) -> Node {
   claim result.id == id and result.original == original
 
   var disk = Map<Cell, Fragment>()
-  for cell in cells {
-    invariant every held, bytes in disk { original.matches(held, bytes) }
-
-    disk[cell] = original.fragment(cell)
-  }
+  for cell in cells { disk[cell] = original.fragment(cell) }
 
   Node {
     id,
@@ -113,17 +109,13 @@ fn Node.start(self, request: Request, asker: Address, purpose: Purpose) -> Job {
   require request.target.grid < @grid_count and @shape.has(request.target)
   claim result.request == request and result.is_genuine(@original)
 
-  proof backup.line_is_balanced(@original, request.target, request.axis)
   spec members = @original.members(request.target, request.axis)
   line = @shape.line_through(request.target, request.axis)
   var sum = Piece.empty(@fragment_size, proof_only(members))
   for source in request.sources {
-    invariant sum.members == members and sum.bytes.size == @fragment_size
-
     if source.node != @id { continue }
     fragment = @disk.get(line.member(source.position))
       else panic("a repair starts only when all its inputs exist")
-    proof backup.member_matches(@original, request.target, request.axis, source.position, fragment)
     _ = sum.add(Piece.of(source.position, fragment, proof_only(members)))
   }
 
@@ -156,6 +148,7 @@ fn Node.finish(edit self, take job: Job) -> Envelope {
   Request { target, axis, .. } = job.request
   if job.purpose is :pass_on { return letter(@id, job.asker, :piece(target, axis, job.sum)) }
 
+  // The line XORs to zero, so the XOR of its other members is the target.
   proof backup.line_is_balanced(@original, target, axis)
   if not job.sum.recreates(target.position(axis), @shape.line_through(target, axis).length) {
     panic("an order to rebuild names every other member of the line")

@@ -43,7 +43,6 @@ fn with_parity(fragments: [Fragment], size: Size) -> List<Fragment> {
 
   var parity = List.filled(size, u8(0))
   for done, fragment in fragments {
-    invariant parity.size == size
     invariant every at in 0..size { parity[at] == xor_at(fragments[..done], at) }
 
     xor_into(edit parity, fragment)
@@ -51,7 +50,6 @@ fn with_parity(fragments: [Fragment], size: Size) -> List<Fragment> {
 
   var all = copy fragments
   all.push(parity)
-  prove all[..fragments.size] == fragments
   all
 }
 
@@ -65,15 +63,7 @@ fn xor_row_into(edit total: List<Fragment>, row: [Fragment], size: Size) {
     }
   }
 
-  for column, fragment in row {
-    invariant total.size == row.size and total.all(each => each.size == size)
-    invariant every later in column..row.size { total[later] == (old total)[later] }
-    invariant every done in 0..column {
-      every at in 0..size { total[done][at] == (old total)[done][at] ^ row[done][at] }
-    }
-
-    xor_into(edit total[column], fragment)
-  }
+  for column, fragment in row { xor_into(edit total[column], fragment) }
 
   prove every at in 0..size { xor_at(total, at) == 0 } by {
     xor_is_linear(old total, row, total, at)

@@ -26,12 +26,7 @@ pub fn Piece.empty(size: Size, members: ProofOnly<List<Fragment>>) -> Piece {
   proved require members.size <= 1 << 48
   claim result.positions.is_empty() and result.bytes.size == size and result.members == members
 
-  positions = Set<Size>()
-  prove every at in 0..size { xor_of(members, positions, members.size, at) == 0 } by {
-    none_chosen(members, positions, members.size, at)
-  }
-
-  Piece { positions, bytes: List.filled(size, u8(0)), members }
+  Piece { positions: Set(), bytes: List.filled(size, u8(0)), members }
 }
 
 pub fn Piece.of(

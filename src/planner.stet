@@ -41,9 +41,6 @@ pub fn Planner.plan(edit self, edit layout: Layout) -> List<Repair> {
 
   var repairs = List<Repair>(), stage = 1
   loop {
-    invariant layout.extends(old layout)
-    invariant every repair in repairs { layout.holds(repair.target, repair.home) }
-
     planned = @plan_stage(edit layout, stage)
     if planned.is_empty() { return repairs }
     repairs.append(planned)
@@ -59,9 +56,6 @@ fn Planner.plan_stage(edit self, edit layout: Layout, stage: Size) -> List<Repai
   before = copy layout
   var repairs = List<Repair>()
   for target in before.shape.cells(before.grid) {
-    invariant layout.extends(before)
-    invariant every repair in repairs { layout.holds(repair.target, repair.home) }
-
     if layout.home(target) is not none { continue }
     routes = Axis.all.filter_map(axis => route_to(before, target, axis))
     if routes.is_empty() { continue }

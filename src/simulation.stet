@@ -34,16 +34,10 @@ pub fn run(
   }
 
   var nodes = Map<NodeId, Node>()
-  for id, cells in holdings {
-    invariant every _, each in nodes { each.original == original }
-
-    nodes[id] = Node.new(id, original, cells)
-  }
+  for id, cells in holdings { nodes[id] = Node.new(id, original, cells) }
 
   var simulation = Simulation { nodes, network, coordinator }
   while simulation.network.now < time_limit and not simulation.is_quiet() {
-    invariant simulation.network.original == original
-
     simulation.tick()
     simulation.deliver_until(min(simulation.network.now + tick_interval, time_limit))
   }
@@ -63,19 +57,13 @@ fn Simulation.tick(edit self) {
   claim @network.original == old @network.original
 
   @send_all(@coordinator.tick())
-  for id in @busy.keys() {
-    invariant @network.original == old @network.original
-
-    @send_all(@nodes[id].tick())
-  }
+  for id in @busy.keys() { @send_all(@nodes[id].tick()) }
 }
 
 fn Simulation.deliver_until(edit self, deadline: Duration) {
   claim @network.original == old @network.original
 
   while @network.next_arrival(deadline) is some(envelope) {
-    invariant @network.original == old @network.original
-
     replies = match envelope.to {
       :coordinator => @coordinator.receive(envelope)
       :node(id) => {
@@ -94,8 +82,6 @@ fn Simulation.send_all(edit self, take envelopes: List<Envelope>) {
   claim @network.original == old @network.original
 
   for envelope in take envelopes {
-    invariant @network.original == old @network.original
-
     @check_inputs(envelope)
     @network.send(envelope)
   }

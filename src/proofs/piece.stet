@@ -1,10 +1,5 @@
 part of piece
 
-proof fn none_chosen(members: [Fragment], chosen: Set<Size>, count: Size, at: Int) {
-  require chosen.is_empty()
-  claim xor_of(members, chosen, count, at) == 0
-}
-
 proof fn one_chosen(members: [Fragment], chosen: Set<Size>, only: Size, count: Size, at: Int) {
   require only < members.size and 0 <= at < members[only].size
   require every position in 0..count { chosen.has(position) == (position == only) }
@@ -51,7 +46,6 @@ proof fn others_chosen(
 
   if count > 0 {
     others_chosen(members, chosen, missing, count - 1, at)
-    prove members[..count][..count - 1] == members[..count - 1]
     reorder(
       xor_at(members[..count - 1], at),
       members[missing][at],
