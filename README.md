@@ -51,7 +51,7 @@ This fails a whole rack, and lists the repairs. Those in stage 2 read what stage
 
 ## What's only tested
 
-- The planner gives up on just the fragments that no order of repairs could reach. This is compared with a separate model, on all 4,096 ways to damage a grid of 3 by 4.
+- Given enough nodes for new homes, the planner gives up on just the fragments that no order of repairs could reach. This is compared with a separate model, on all 4,096 ways to damage a grid of 3 by 4.
 - Planned repairs do finish, with up to 80% of messages lost.
 - On a sound network, a repair sends one piece out of each other rack that it reads.
 - The choice of the cheapest line and home, the report's figures, and the options.
