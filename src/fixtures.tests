@@ -20,3 +20,21 @@ pub fn drawn(rows: [Str]) -> Layout {
 
   layout
 }
+
+// A slow model of row and column repair, for any shape. It returns the first round in which each
+// lost cell could be rebuilt, and leaves out those that never could be.
+pub fn earliest_rounds(lost: [Cell]) -> Map<Cell, Size> {
+  var rounds = Map<Cell, Size>()
+  for round in 1..=lost.size {
+    left = lost.filter(each => not rounds.has(each))
+    ready = left.filter(each => {
+      left.count(other => other.row == each.row) == 1
+        or left.count(other => other.column == each.column) == 1
+    })
+
+    if ready.is_empty() { break }
+    for each in ready { rounds[each] = round }
+  }
+
+  rounds
+}
