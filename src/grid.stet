@@ -19,10 +19,32 @@ pub fn Shape.has(self, cell: Cell) -> Bool { cell.row < @rows and cell.column < 
 // Returns one grid's cells, row by row.
 pub fn Shape.cells(self, grid: Size) -> List<Cell> {
   claim result.all(cell => cell.grid == grid and @has(cell))
+  claim every cell: Cell {
+    if cell.grid == grid and @has(cell) { result.has(cell) }
+  }
+
+  claim result.all_distinct(cell => cell)
 
   var cells = List<Cell>()
   for row in 0..@rows {
-    for column in 0..@columns { cells.push(Cell { grid, row, column }) }
+    invariant every cell: Cell {
+      cells.has(cell) == (cell.grid == grid and @has(cell) and cell.row < row)
+    }
+
+    invariant cells.all_distinct(cell => cell)
+
+    for column in 0..@columns {
+      invariant every cell: Cell {
+        cells.has(cell)
+          == (cell.grid == grid
+            and @has(cell)
+            and (cell.row < row or (cell.row == row and cell.column < column)))
+      }
+
+      invariant cells.all_distinct(cell => cell)
+
+      cells.push(Cell { grid, row, column })
+    }
   }
 
   cells

@@ -35,6 +35,8 @@ pub fn Layout.empty(grid: Size, shape: Shape) -> Layout {
 // a cell's node is found by adding its two, so no node comes up twice along a line.
 pub fn scatter(grid: Size, shape: Shape, cluster: Cluster, edit rng: random.Rng) -> Layout {
   require cluster.size() >= max(shape.rows, shape.columns)
+  claim result.grid == grid and result.shape == shape
+  claim every cell: Cell { not result.lacks(cell) }
 
   count = cluster.size()
   row_offsets = distinct_offsets(shape.rows, count, edit rng)
@@ -84,6 +86,10 @@ pub spec fn Layout.holds(self, cell: Cell, node: NodeId) -> Bool {
   cell.grid == @grid and @shape.has(cell) and @home(cell) == node
 }
 
+pub spec fn Layout.lacks(self, cell: Cell) -> Bool {
+  cell.grid == @grid and @shape.has(cell) and @home(cell) is none
+}
+
 // Every fragment that had a home in the earlier layout is still there.
 pub spec fn Layout.extends(self, earlier: Layout) -> Bool {
   @grid == earlier.grid and @shape == earlier.shape and every row in 0..@shape.rows {
@@ -93,7 +99,12 @@ pub spec fn Layout.extends(self, earlier: Layout) -> Bool {
   }
 }
 
-pub fn Layout.lost(self) -> List<Cell> { @shape.cells(@grid).filter(cell => @home(cell) is none) }
+pub fn Layout.lost(self) -> List<Cell> {
+  claim every cell: Cell { result.has(cell) == @lacks(cell) }
+  claim result.all_distinct(cell => cell)
+
+  @shape.cells(@grid).filter(cell => @home(cell) is none)
+}
 
 // Whether the node has nothing from this cell's row or column.
 pub fn Layout.allows(self, cell: Cell, node: NodeId) -> Bool {
@@ -111,7 +122,23 @@ pub fn Layout.place(edit self, cell: Cell, node: NodeId) {
 
 // Forgets the fragments that were on these nodes.
 pub fn Layout.lose(edit self, failed: Set<NodeId>) {
-  for cell in @shape.cells(@grid) {
+  claim @grid == old @grid and @shape == old @shape
+  claim every cell: Cell {
+    every node: NodeId {
+      @holds(cell, node) == ((old self).holds(cell, node) and not failed.has(node))
+    }
+  }
+
+  cells = @shape.cells(@grid)
+  for done, cell in cells {
+    invariant @grid == old @grid and @shape == old @shape
+    invariant every each: Cell {
+      every node: NodeId {
+        @holds(each, node)
+          == ((old self).holds(each, node) and not (failed.has(node) and cells[..done].has(each)))
+      }
+    }
+
     if @home(cell) is some(node) and failed.has(node) { @forget(cell) }
   }
 }
