@@ -14,12 +14,30 @@ pub data Repair {
   stage: Size,  // Stage 1 reads only survivors. Each later stage needs the one before it.
 }
 
+// The sources are the whole of the target's line but for the target, each on the node that has it.
+pub spec fn are_inputs(sources: [Source], layout: Layout, target: Cell, axis: Axis) -> Bool {
+  line = layout.shape.line_through(target, axis)
+  every source in sources {
+    source.position != target.position(axis)
+      and layout.holds(line.member(source.position), source.node)
+  }
+    and every position in 0..line.length {
+      position == target.position(axis) or sources.any(source => source.position == position)
+    }
+}
+
+// It reads and writes where the layout says.
+pub spec fn Repair.follows(self, layout: Layout) -> Bool {
+  layout.holds(@target, @home) and are_inputs(@sources, layout, @target, @axis)
+}
+
 // The work that's planned is remembered from one grid to the next, so that it can be spread out.
 pub type Planner {
   working: Map<Size, List<NodeId>>,     // By rack.
   link_load: Map<Size, Int> = Map(),    // The pieces that will enter or leave each rack.
   node_load: Map<NodeId, Int> = Map(),  // The fragments that each node will be given.
 }
+  claim every rack, nodes in @working { nodes.all(node => node.rack == rack) }
 
 // A line whose other members all have homes.
 data Route { axis: Axis, sources: List<Source> }
@@ -29,7 +47,24 @@ data Route { axis: Axis, sources: List<Source> }
 type Cost = (Bool, Int, Int, Int)
 
 pub fn Planner.new(working: [NodeId]) -> Planner {
+  claim every node: NodeId { result.can_use(node) == working.has(node) }
+
   Planner { working: working.group_by(node => node.rack) }
+}
+
+pub spec fn Planner.can_use(self, node: NodeId) -> Bool {
+  @working.get(node.rack) is some(nodes) and nodes.has(node)
+}
+
+// There's one repair for each fragment that has gained a home, and none for any other.
+pub spec fn fills_gaps(repairs: [Repair], before: Layout, after: Layout) -> Bool {
+  repairs.all_distinct(repair => repair.target)
+    and every repair in repairs { before.lacks(repair.target) }
+    and every cell: Cell {
+      if before.lacks(cell) {
+        after.lacks(cell) or repairs.any(repair => repair.target == cell)
+      }
+    }
 }
 
 // Plans every repair that it can in one grid, and records the new homes in the layout. Each repair
@@ -37,10 +72,16 @@ pub fn Planner.new(working: [NodeId]) -> Planner {
 pub fn Planner.plan(edit self, edit layout: Layout) -> List<Repair> {
   // The layout ends up with the survivors and the new homes, so its rule covers them all together.
   claim layout.extends(old layout)
-  claim every repair in result { layout.holds(repair.target, repair.home) }
+  claim every repair in result { repair.follows(layout) and @can_use(repair.home) }
+  claim fills_gaps(result, old layout, layout)
+  claim identical(@working, old @working)
 
   var repairs = List<Repair>(), stage = 1
   loop {
+    invariant layout.extends(old layout) and identical(@working, old @working)
+    invariant every repair in repairs { repair.follows(layout) and @can_use(repair.home) }
+    invariant fills_gaps(repairs, old layout, layout)
+
     planned = @plan_stage(edit layout, stage)
     if planned.is_empty() { return repairs }
     repairs.append(planned)
@@ -50,16 +91,38 @@ pub fn Planner.plan(edit self, edit layout: Layout) -> List<Repair> {
 
 fn Planner.plan_stage(edit self, edit layout: Layout, stage: Size) -> List<Repair> {
   claim layout.extends(old layout)
-  claim every repair in result { layout.holds(repair.target, repair.home) }
+  claim every repair in result {
+    layout.holds(repair.target, repair.home) and @can_use(repair.home)
+  }
+
+  claim every repair in result {
+    are_inputs(repair.sources, old layout, repair.target, repair.axis)
+  }
+
+  claim fills_gaps(result, old layout, layout)
+  claim identical(@working, old @working)
 
   // A stage reads only what existed when it began, which keeps the chains as short as they can be.
   before = copy layout
   var repairs = List<Repair>()
   for target in before.shape.cells(before.grid) {
+    invariant layout.extends(before) and identical(@working, old @working)
+    invariant every repair in repairs {
+      layout.holds(repair.target, repair.home) and @can_use(repair.home)
+    }
+
+    invariant every repair in repairs {
+      are_inputs(repair.sources, before, repair.target, repair.axis)
+    }
+
+    invariant fills_gaps(repairs, before, layout)
+
     if layout.home(target) is not none { continue }
     routes = Axis.all.filter_map(axis => route_to(before, target, axis))
+    prove every route in routes { are_inputs(route.sources, before, target, route.axis) }
     if routes.is_empty() { continue }
     repair = @cheapest_repair(layout, target, routes, stage) else continue
+    prove are_inputs(repair.sources, before, target, repair.axis)
     layout.place(target, repair.home)
     @add_load(repair)
     repairs.push(repair)
@@ -69,9 +132,23 @@ fn Planner.plan_stage(edit self, edit layout: Layout, stage: Size) -> List<Repai
 }
 
 fn route_to(layout: Layout, target: Cell, axis: Axis) -> Route? {
+  proved require layout.lacks(target)
+  claim if result is some(route) {
+    route.axis == axis and are_inputs(route.sources, layout, target, axis)
+  }
+
   line = layout.shape.line_through(target, axis)
   var sources = List<Source>()
   for position in 0..line.length {
+    invariant every source in sources {
+      source.position != target.position(axis)
+        and layout.holds(line.member(source.position), source.node)
+    }
+
+    invariant every done in 0..position {
+      done == target.position(axis) or sources.any(source => source.position == done)
+    }
+
     if position == target.position(axis) { continue }
     sources.push(Source { position, node: try layout.home(line.member(position)) })
   }
@@ -87,7 +164,10 @@ fn Planner.cheapest_repair(
   stage: Size,
 ) -> Repair? {
   claim if result is some(repair) {
-    repair.target == target and layout.allows(target, repair.home)
+    repair.target == target
+      and layout.allows(target, repair.home)
+      and @can_use(repair.home)
+      and routes.any(route => route.axis == repair.axis and route.sources == repair.sources)
   }
 
   needed = @last_homes(layout, target)
@@ -143,6 +223,8 @@ fn Planner.only_home(self, layout: Layout, cell: Cell) -> NodeId? {
 }
 
 fn Planner.add_load(edit self, repair: Repair) {
+  claim identical(@working, old @working)
+
   @node_load.increment(repair.home)
   for rack in repair.remote_racks() {
     @link_load.increment(rack)
