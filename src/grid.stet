@@ -65,6 +65,14 @@ pub fn Cell.position(self, axis: Axis) -> Size {
   }
 }
 
+// They're two different cells of the same row, or of the same column.
+pub spec fn Cell.is_in_line_with(self, other: Cell, axis: Axis) -> Bool {
+  @grid == other.grid and match axis {
+    :row => @row == other.row and @column != other.column
+    :column => @column == other.column and @row != other.row
+  }
+}
+
 pub fn Line.member(self, position: Size) -> Cell {
   match @axis {
     :row => Cell { grid: @grid, row: @index, column: position }

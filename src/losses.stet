@@ -1,5 +1,7 @@
 // Explains why some of a grid's fragments have no repair in the plan.
-import ./grid { Cell }
+part proofs/losses
+
+import ./grid { Axis, Cell }
 import ./layout { Layout }
 
 pub data Losses {
@@ -8,23 +10,106 @@ pub data Losses {
   unplaced: List<Cell>,  // Parity would do, but there's no home for these or for what they need.
 }
 
+// The cells can be rebuilt in this order. When each one's turn comes, everything else that was lost
+// from its row is back, or else everything from its column.
+pub spec fn is_repair_order(order: [Cell], damaged: Layout) -> Bool {
+  every turn, cell in order {
+    is_last_gap(cell, :row, order[..turn], damaged)
+      or is_last_gap(cell, :column, order[..turn], damaged)
+  }
+}
+
+pub spec fn is_last_gap(cell: Cell, axis: Axis, rebuilt: [Cell], damaged: Layout) -> Bool {
+  every other: Cell {
+    if damaged.lacks(other) and cell.is_in_line_with(other, axis) { rebuilt.has(other) }
+  }
+}
+
+// The cell is lost, and no order of row and column repairs would bring it back.
+pub spec fn is_beyond_repair(cell: Cell, damaged: Layout) -> Bool {
+  damaged.lacks(cell) and every order: List<Cell> {
+    if is_repair_order(order, damaged) { not order.has(cell) }
+  }
+}
+
+// Each of them has another in its row and another in its column, so none can be the first.
+pub spec fn block_each_other(cells: [Cell]) -> Bool {
+  every cell in cells { is_blocked_by(cell, cells) }
+}
+
+pub spec fn is_blocked_by(cell: Cell, others: [Cell]) -> Bool {
+  others.any(other => cell.is_in_line_with(other, :row))
+    and others.any(other => cell.is_in_line_with(other, :column))
+}
+
 // Takes a layout whose repairs have been planned, and returns none if it's whole.
 pub fn diagnose(planned: Layout) -> Losses? {
+  claim every cell: Cell {
+    planned.lacks(cell)
+      == (result is some(left) and (left.unrecoverable.has(cell) or left.unplaced.has(cell)))
+  }
+
+  claim if result is some(left) {
+    left.grid == planned.grid and not (left.unrecoverable.is_empty() and left.unplaced.is_empty())
+  }
+
+  // Only the fragments that no order of repairs would reach are called unrecoverable.
+  claim if result is some(left) {
+    every cell in left.unrecoverable { is_beyond_repair(cell, planned) }
+  }
+
+  // No fragments that block each other are put down to a lack of homes.
+  claim if result is some(left) {
+    every stuck: List<Cell> {
+      if block_each_other(stuck) and stuck.all(cell => planned.lacks(cell)) {
+        stuck.all(cell => not left.unplaced.has(cell))
+      }
+    }
+  }
+
   lost = planned.lost()
   if lost.is_empty() { return none }
 
   unrecoverable = beyond_parity(lost)
+  proof blocked_cells_stay_lost(unrecoverable, planned)
   blocked = Set.of(unrecoverable)
   Losses { grid: planned.grid, unrecoverable, unplaced: lost.filter(cell => not blocked.has(cell)) }
 }
 
 // Drops each cell that's the only one lost in its row or its column, until there are no more.
 fn beyond_parity(lost: [Cell]) -> List<Cell> {
+  proved require lost.all_distinct(cell => cell)
+  proved require every a in lost {
+    every b in lost { a.grid == b.grid }
+  }
+
+  claim result.all(cell => lost.has(cell)) and result.all_distinct(cell => cell)
+  claim block_each_other(result)
+  claim every stuck: List<Cell> {
+    if block_each_other(stuck) and stuck.all(cell => lost.has(cell)) {
+      stuck.all(cell => result.has(cell))
+    }
+  }
+
   var left = copy lost
   loop {
+    invariant left.all(cell => lost.has(cell)) and left.all_distinct(cell => cell)
+    invariant every stuck: List<Cell> {
+      if block_each_other(stuck) and stuck.all(cell => lost.has(cell)) {
+        stuck.all(cell => left.has(cell))
+      }
+    }
+
     by_row = left.group_by(cell => cell.row)
     by_column = left.group_by(cell => cell.column)
     blocked = left.filter(cell => by_row[cell.row].size > 1 and by_column[cell.column].size > 1)
+    prove every cell in left { blocked.has(cell) == is_blocked_by(cell, left) } by {
+      count_finds_another(left, cell, other => other.row == cell.row)
+      count_finds_another(left, cell, other => other.column == cell.column)
+      prove by_row[cell.row].size == left.count(other => other.row == cell.row)
+      prove by_column[cell.column].size == left.count(other => other.column == cell.column)
+    }
+
     if blocked.size == left.size { return left }
     left = blocked
   }
