@@ -73,6 +73,10 @@ pub spec fn Cell.is_in_line_with(self, other: Cell, axis: Axis) -> Bool {
   }
 }
 
+pub spec fn Cell.is_neighbor_of(self, other: Cell) -> Bool {
+  @is_in_line_with(other, :row) or @is_in_line_with(other, :column)
+}
+
 pub fn Line.member(self, position: Size) -> Cell {
   match @axis {
     :row => Cell { grid: @grid, row: @index, column: position }

@@ -1,7 +1,9 @@
 // Which node holds each fragment of one grid.
+part proofs/layout
+
 import random
 import ./cluster { Cluster, NodeId }
-import ./grid { Cell, Shape }
+import ./grid { Axis, Cell, Shape }
 
 pub type Layout {
   pub readonly grid: Size,
@@ -90,6 +92,18 @@ pub spec fn Layout.lacks(self, cell: Cell) -> Bool {
   cell.grid == @grid and @shape.has(cell) and @home(cell) is none
 }
 
+// Nothing else is lost from this cell's row, or from its column.
+pub spec fn Layout.surrounds(self, cell: Cell, axis: Axis) -> Bool {
+  every other: Cell {
+    if cell.is_in_line_with(other, axis) { not @lacks(other) }
+  }
+}
+
+// The node has another fragment from this cell's row or column.
+pub spec fn Layout.rules_out(self, cell: Cell, node: NodeId) -> Bool {
+  any other: Cell { cell.is_neighbor_of(other) and @holds(other, node) }
+}
+
 // Every fragment that had a home in the earlier layout is still there.
 pub spec fn Layout.extends(self, earlier: Layout) -> Bool {
   @grid == earlier.grid and @shape == earlier.shape and every row in 0..@shape.rows {
@@ -108,15 +122,35 @@ pub fn Layout.lost(self) -> List<Cell> {
 
 // Whether the node has nothing from this cell's row or column.
 pub fn Layout.allows(self, cell: Cell, node: NodeId) -> Bool {
+  claim if @lacks(cell) { result == not @rules_out(cell, node) }
+
+  prove if @lacks(cell) {
+    every column in 0..@shape.columns {
+      if @homes[cell.row][column] == node {
+        @holds(Cell { ..cell, column }, node) and @rules_out(cell, node)
+      }
+    }
+  }
+
+  prove if @lacks(cell) {
+    every row in 0..@shape.rows {
+      if @homes[row][cell.column] == node {
+        @holds(Cell { ..cell, row }, node) and @rules_out(cell, node)
+      }
+    }
+  }
+
   @homes[cell.row].all(home => home != node) and @homes.all(row => row[cell.column] != node)
 }
 
 pub fn Layout.place(edit self, cell: Cell, node: NodeId) {
-  proved require @shape.has(cell) and @home(cell) is none and @allows(cell, node)
+  proved require @lacks(cell) and not @rules_out(cell, node)
   claim @grid == old @grid and @shape == old @shape
   claim @homes
     == (old @homes).with_item_at(cell.row, (old @homes)[cell.row].with_item_at(cell.column, node))
 
+  prove every column in 0..@shape.columns { not @holds(Cell { ..cell, column }, node) }
+  prove every row in 0..@shape.rows { not @holds(Cell { ..cell, row }, node) }
   @homes[cell.row][cell.column] = node
 }
 

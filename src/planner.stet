@@ -67,6 +67,18 @@ pub spec fn fills_gaps(repairs: [Repair], before: Layout, after: Layout) -> Bool
     }
 }
 
+// Its row and its column both lack another fragment, or else no working node may be given it.
+pub spec fn Planner.must_leave(self, cell: Cell, layout: Layout) -> Bool {
+  not (layout.surrounds(cell, :row) or layout.surrounds(cell, :column))
+    or @has_no_home_for(cell, layout)
+}
+
+pub spec fn Planner.has_no_home_for(self, cell: Cell, layout: Layout) -> Bool {
+  every node: NodeId {
+    if @can_use(node) { layout.rules_out(cell, node) }
+  }
+}
+
 // Plans every repair that it can in one grid, and records the new homes in the layout. Each repair
 // is listed after those that it needs.
 pub fn Planner.plan(edit self, edit layout: Layout) -> List<Repair> {
@@ -74,6 +86,10 @@ pub fn Planner.plan(edit self, edit layout: Layout) -> List<Repair> {
   claim layout.extends(old layout)
   claim every repair in result { repair.follows(layout) and @can_use(repair.home) }
   claim fills_gaps(result, old layout, layout)
+  claim every cell: Cell {
+    if layout.lacks(cell) { @must_leave(cell, layout) }
+  }
+
   claim identical(@working, old @working)
 
   var repairs = List<Repair>(), stage = 1
@@ -100,12 +116,25 @@ fn Planner.plan_stage(edit self, edit layout: Layout, stage: Size) -> List<Repai
   }
 
   claim fills_gaps(result, old layout, layout)
+  claim if result.is_empty() {
+    every cell: Cell {
+      if layout.lacks(cell) { @must_leave(cell, layout) }
+    }
+  }
+
   claim identical(@working, old @working)
 
   // A stage reads only what existed when it began, which keeps the chains as short as they can be.
   before = copy layout
   var repairs = List<Repair>()
-  for target in before.shape.cells(before.grid) {
+  cells = before.shape.cells(before.grid)
+  for done, target in cells {
+    invariant if repairs.is_empty() {
+      identical(layout, before) and every cell in cells[..done] {
+        if before.lacks(cell) { @must_leave(cell, before) }
+      }
+    }
+
     invariant layout.extends(before) and identical(@working, old @working)
     invariant every repair in repairs {
       layout.holds(repair.target, repair.home) and @can_use(repair.home)
@@ -120,6 +149,11 @@ fn Planner.plan_stage(edit self, edit layout: Layout, stage: Size) -> List<Repai
     if layout.home(target) is not none { continue }
     routes = Axis.all.filter_map(axis => route_to(before, target, axis))
     prove every route in routes { are_inputs(route.sources, before, target, route.axis) }
+    prove Axis.all.has(:row) and Axis.all.has(:column)
+    prove if routes.is_empty() {
+      not before.surrounds(target, :row) and not before.surrounds(target, :column)
+    }
+
     if routes.is_empty() { continue }
     repair = @cheapest_repair(layout, target, routes, stage) else continue
     prove are_inputs(repair.sources, before, target, repair.axis)
@@ -132,17 +166,19 @@ fn Planner.plan_stage(edit self, edit layout: Layout, stage: Size) -> List<Repai
 }
 
 fn route_to(layout: Layout, target: Cell, axis: Axis) -> Route? {
-  proved require layout.lacks(target)
-  claim if result is some(route) {
+  claim if layout.lacks(target) and result is none { not layout.surrounds(target, axis) }
+  claim if layout.lacks(target) and result is some(route) {
     route.axis == axis and are_inputs(route.sources, layout, target, axis)
   }
 
   line = layout.shape.line_through(target, axis)
   var sources = List<Source>()
   for position in 0..line.length {
-    invariant every source in sources {
-      source.position != target.position(axis)
-        and layout.holds(line.member(source.position), source.node)
+    invariant if layout.lacks(target) {
+      every source in sources {
+        source.position != target.position(axis)
+          and layout.holds(line.member(source.position), source.node)
+      }
     }
 
     invariant every done in 0..position {
@@ -163,24 +199,39 @@ fn Planner.cheapest_repair(
   routes: [Route],
   stage: Size,
 ) -> Repair? {
+  proved require layout.lacks(target) and not routes.is_empty()
+  claim if result is none { @has_no_home_for(target, layout) }
   claim if result is some(repair) {
     repair.target == target
-      and layout.allows(target, repair.home)
+      and not layout.rules_out(target, repair.home)
       and @can_use(repair.home)
       and routes.any(route => route.axis == repair.axis and route.sources == repair.sources)
   }
 
   needed = @last_homes(layout, target)
   var best: Repair? = none, lowest: Cost? = none
-  for route in routes {
+  for tried, route in routes {
+    invariant (best is none) == (lowest is none)
+    invariant if best is none and tried > 0 { @has_no_home_for(target, layout) }
+
     source_racks = racks_of(route.sources)
     for rack, nodes in @working {
+      invariant (best is none) == (lowest is none)
+      invariant if best is none {
+        every done, seen in @working {
+          if not _rest.has(done) { seen.all(node => layout.rules_out(target, node)) }
+        }
+      }
+
       crossings = source_racks.size - if source_racks.has(rack) { 1 } else { 0 }
       link_load = @link_load.get(rack) else 0
 
       // Even an unused node in this rack wouldn't win, so there's no need to look at any.
       if lowest is some(to_beat) and (false, crossings, link_load, 0) >= to_beat { continue }
-      for home in nodes {
+      for at, home in nodes {
+        invariant (best is none) == (lowest is none)
+        invariant if best is none { nodes[..at].all(node => layout.rules_out(target, node)) }
+
         cost = (needed.has(home), crossings, link_load, @node_load.get(home) else 0)
         if lowest is some(to_beat) and cost >= to_beat { continue }
         if not layout.allows(target, home) { continue }
