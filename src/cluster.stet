@@ -11,6 +11,10 @@ pub data Cluster { racks: Count, nodes_per_rack: Count }
 
 pub fn Cluster.size(self) -> Size { @racks * @nodes_per_rack }
 
+pub spec fn Cluster.has(self, node: NodeId) -> Bool {
+  node.rack < @racks and node.slot < @nodes_per_rack
+}
+
 // Numbers the nodes rack by rack.
 pub fn Cluster.node_at(self, index: Size) -> NodeId {
   claim result.rack * @nodes_per_rack + result.slot == index
@@ -18,7 +22,20 @@ pub fn Cluster.node_at(self, index: Size) -> NodeId {
   NodeId { rack: index / @nodes_per_rack, slot: index % @nodes_per_rack }
 }
 
-pub fn Cluster.nodes(self) -> List<NodeId> { List.filled_by(@size(), index => @node_at(index)) }
+pub fn Cluster.nodes(self) -> List<NodeId> {
+  claim every node: NodeId { result.has(node) == @has(node) }
+  claim result.all_distinct(node => node) and result.size == @racks * @nodes_per_rack
+
+  nodes = List.filled_by(@size(), index => @node_at(index))
+  prove every node: NodeId {
+    if @has(node) { nodes.has(node) }
+  } by {
+    prove node.rack * @nodes_per_rack + node.slot < nodes.size
+    prove nodes[node.rack * @nodes_per_rack + node.slot] == node
+  }
+
+  nodes
+}
 
 // Returns the node that's called r2n5, say, or all the nodes in r2. Any other name matches none.
 pub fn Cluster.named(self, name: Str) -> List<NodeId> {

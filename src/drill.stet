@@ -4,9 +4,10 @@ import ./backup { Backup }
 import ./cluster { Cluster, NodeId }
 import ./coordinator { Coordinator }
 import ./grid { Axis, Cell, Count, Line, Shape }
-import ./layout
+import ./layout { Layout }
 import ./losses { Losses }
 import ./network { Faults, Network, Traffic }
+import ./placement { Placement }
 import ./planner { Planner, Repair }
 import ./simulation { Simulation }
 
@@ -44,6 +45,37 @@ data Plan {
   lost: List<Cell> = [],
   repairs: List<Repair> = [],
   losses: List<Losses> = [],
+  first: ProofOnly<Placement> = proof_only(Placement { layouts: [] }),  // Before the failures.
+  last: ProofOnly<Placement> = proof_only(Placement { layouts: [] }),   // After all the repairs.
+}
+
+pub spec fn Drill.has(self, cell: Cell) -> Bool { cell.grid < @grid_count and @shape.has(cell) }
+
+pub spec fn Drill.is_working(self, id: NodeId) -> Bool { @cluster.has(id) and not @failed.has(id) }
+
+// Each fragment is lost if its node has failed, and otherwise stays there. No node has any others.
+spec fn Plan.records_failures(self, failed: Set<NodeId>) -> Bool {
+  @lost.all_distinct(cell => cell)
+    and every cell: Cell {
+      @lost.has(cell) == (@first.home(cell) is some(id) and failed.has(id))
+    }
+    and every cell: Cell {
+      if @first.home(cell) is some(id) and not failed.has(id) {
+        is_held(@holdings, id, cell) and @last.home(cell) == id
+      }
+    }
+    and every cell: Cell {
+      every id: NodeId {
+        if is_held(@holdings, id, cell) { @first.home(cell) == id }
+      }
+    }
+}
+
+// Each repair has a lost fragment of its own, and puts it on a working node.
+spec fn Plan.has_sound_repairs(self) -> Bool {
+  @repairs.all_distinct(repair => repair.target) and every repair in @repairs {
+    @last.calls_for(repair) and @lost.has(repair.target) and @holdings.has(repair.home)
+  }
 }
 
 pub fn Drill.run(self) -> Outcome {
@@ -69,21 +101,114 @@ pub fn Drill.run(self) -> Outcome {
 }
 
 fn Drill.plan(self) -> Plan {
+  claim every id: NodeId { result.holdings.has(id) == @is_working(id) }
+  claim result.first.covers(@grid_count, @shape) and result.last.covers(@grid_count, @shape)
+  claim every cell: Cell { (result.first.home(cell) is not none) == @has(cell) }
+  claim result.records_failures(@failed)
+  claim result.has_sound_repairs()
+
   working = @cluster.nodes().filter(id => not @failed.has(id))
   var plan = Plan { holdings: Map.of(working, id => (id, List<Cell>())) }
   var planner = Planner.new(working), rng = rng_for(@seed, :placement)
   for grid in 0..@grid_count {
-    var homes = layout.scatter(grid, @shape, @cluster, edit rng)
-    homes.lose(@failed)
-    for cell in @shape.cells(grid) {
-      if homes.home(cell) is some(id) { plan.holdings[id].push(cell) } else { plan.lost.push(cell) }
+    invariant every id: NodeId {
+      plan.holdings.has(id) == working.has(id) and planner.can_use(id) == working.has(id)
     }
 
-    plan.repairs.append(planner.plan(edit homes))
-    if losses.diagnose(homes) is some(left) { plan.losses.push(left) }
+    invariant plan.first.covers(grid, @shape) and plan.last.covers(grid, @shape)
+    invariant every cell: Cell {
+      (plan.first.home(cell) is not none) == (cell.grid < grid and @shape.has(cell))
+    }
+
+    invariant plan.records_failures(@failed)
+    invariant plan.has_sound_repairs()
+
+    plan.add_grid(layout.scatter(grid, @shape, @cluster, edit rng), @failed, edit planner)
   }
 
   plan
+}
+
+// Takes a grid's first layout, and plans for the loss of the failed nodes.
+fn Plan.add_grid(edit self, take homes: Layout, failed: Set<NodeId>, edit planner: Planner) {
+  proved require @first.covers(homes.grid, homes.shape) and @last.covers(homes.grid, homes.shape)
+  proved require every cell: Cell { not homes.lacks(cell) }
+  proved require every id: NodeId { planner.can_use(id) == @holdings.has(id) }
+  proved require every id, _ in @holdings { not failed.has(id) }
+  proved require @records_failures(failed) and @has_sound_repairs()
+  claim @first == (old @first).with_grid(old homes)
+    and @last.covers(old homes.grid + 1, old homes.shape)
+  claim every id: NodeId {
+    planner.can_use(id) == @holdings.has(id) and @holdings.has(id) == (old @holdings).has(id)
+  }
+
+  claim @records_failures(failed)
+  claim @has_sound_repairs()
+
+  @first = proof_only(@first.with_grid(homes))
+  homes.lose(failed)
+  spec damaged = homes
+  hand_out(edit @holdings, homes)
+  @lost.append(homes.lost())
+  @repairs.append(planner.plan(edit homes))
+  @last = proof_only(@last.with_grid(homes))
+  if losses.diagnose(homes) is some(left) { @losses.push(left) }
+
+  prove every cell: Cell {
+    @first.home(cell)
+      == if cell.grid == homes.grid and homes.shape.has(cell) {
+        (old homes).home(cell)
+      } else {
+        (old @first).home(cell)
+      }
+  }
+
+  prove every cell: Cell {
+    @last.home(cell)
+      == if cell.grid == homes.grid and homes.shape.has(cell) {
+        homes.home(cell)
+      } else {
+        (old @last).home(cell)
+      }
+  }
+
+  prove every cell: Cell {
+    @lost.has(cell) == ((old @lost).has(cell) or damaged.lacks(cell))
+  }
+
+  prove every cell in old @lost { cell.grid < homes.grid }
+  prove every cell: Cell {
+    damaged.lacks(cell)
+      == (cell.grid == homes.grid and @first.home(cell) is some(id) and failed.has(id))
+  }
+}
+
+// Adds each fragment that has a home to that node's holdings.
+fn hand_out(edit holdings: Map<NodeId, List<Cell>>, homes: Layout) {
+  claim every id: NodeId { holdings.has(id) == (old holdings).has(id) }
+  claim every cell: Cell {
+    every id: NodeId {
+      is_held(holdings, id, cell) == (is_held(old holdings, id, cell) or homes.holds(cell, id))
+    }
+  }
+
+  cells = homes.shape.cells(homes.grid)
+  for done, cell in cells {
+    invariant every id: NodeId { holdings.has(id) == (old holdings).has(id) }
+    invariant every each: Cell {
+      every id: NodeId {
+        is_held(holdings, id, each)
+          == (is_held(old holdings, id, each)
+            or (homes.holds(each, id) and cells[..done].has(each)))
+      }
+    }
+
+    if homes.home(cell) is some(id) { holdings[id].push(cell) }
+  }
+}
+
+spec fn is_held(holdings: Map<NodeId, List<Cell>>, id: NodeId, cell: Cell) -> Bool {
+  holdings.get(id) is some(cells) and cells.has(cell)
 }
 
 // Looks at what the nodes really hold, so that a bug can't end in a report that all is well.

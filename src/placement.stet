@@ -1,0 +1,32 @@
+// Which node holds each fragment of every grid. Only proofs use this.
+import ./cluster { NodeId }
+import ./grid { Cell, Shape }
+import ./layout { Layout }
+import ./planner { Repair }
+
+pub spec data Placement { layouts: List<Layout> }
+
+// It has a layout for each of that many grids, in order.
+pub spec fn Placement.covers(self, grid_count: Int, shape: Shape) -> Bool {
+  @layouts.size == grid_count
+    and every grid, layout in @layouts { layout.grid == grid and layout.shape == shape }
+}
+
+pub spec fn Placement.home(self, cell: Cell) -> NodeId? {
+  if cell.grid < @layouts.size
+      and @layouts[cell.grid].grid == cell.grid
+      and @layouts[cell.grid].shape.has(cell) {
+    @layouts[cell.grid].home(cell)
+  } else {
+    none
+  }
+}
+
+// The repair reads and writes where this says.
+pub spec fn Placement.calls_for(self, repair: Repair) -> Bool {
+  repair.target.grid < @layouts.size and repair.follows(@layouts[repair.target.grid])
+}
+
+pub spec fn Placement.with_grid(self, layout: Layout) -> Placement {
+  Placement { layouts: @layouts + [layout] }
+}
