@@ -7,6 +7,7 @@ import ./planner { Repair }
 pub type Coordinator {
   pub readonly shape: Shape,
   pub readonly missing: Set<Cell>,  // Lost, and not yet reported as rebuilt.
+  pub readonly plan: ProofOnly<List<Repair>>,
   max_running: Count,
   queue: Deque<Repair>,
   blocked: Map<Cell, List<Repair>> = Map(),  // By an input that they're waiting for.
@@ -16,6 +17,10 @@ pub type Coordinator {
     has_inputs(@missing, @shape, each.repair.target, each.repair.axis)
   }
   claim @running.size <= @max_running
+  claim every method { @shape == old @shape and identical(@plan, old @plan) }
+  claim every repair in @queue { @plan.has(repair) }
+  claim every _, repairs in @blocked { repairs.all(repair => @plan.has(repair)) }
+  claim every _, each in @running { @plan.has(each.repair) }
 
 type Running { repair: Repair, is_overdue: Bool = false }
 
@@ -32,6 +37,20 @@ pub spec fn is_safe_order(envelope: Envelope, missing: Set<Cell>, shape: Shape) 
   envelope.message is :rebuild(request) and has_inputs(missing, shape, request.target, request.axis)
 }
 
+// It orders one of these repairs, just as that was planned.
+pub spec fn is_planned_order(envelope: Envelope, plan: [Repair]) -> Bool {
+  plan.any(repair => is_order_for(envelope, repair))
+}
+
+pub spec fn is_order_for(envelope: Envelope, repair: Repair) -> Bool {
+  envelope.to is :node(home)
+    and home == repair.home
+    and envelope.message is :rebuild(request)
+    and request.target == repair.target
+    and request.axis == repair.axis
+    and request.sources == repair.sources
+}
+
 // `lost` includes the fragments that have no repair. The repairs can be in any order.
 pub fn Coordinator.new(
   shape: Shape,
@@ -40,8 +59,15 @@ pub fn Coordinator.new(
   max_running: Count,
 ) -> Coordinator {
   claim every cell in lost { result.missing.has(cell) }
+  claim result.shape == shape and result.plan == repairs
 
-  Coordinator { shape, missing: Set.of(lost), max_running, queue: Deque.of(copy repairs) }
+  Coordinator {
+    shape,
+    missing: Set.of(lost),
+    plan: proof_only(repairs),
+    max_running,
+    queue: Deque.of(copy repairs),
+  }
 }
 
 // There's no repair under way, and none that could start.
@@ -50,6 +76,7 @@ pub fn Coordinator.is_idle(self) -> Bool { @running.is_empty() and @queue.is_emp
 // Handles a home's report, and returns the orders for the repairs that can now start.
 pub fn Coordinator.receive(edit self, envelope: Envelope) -> List<Envelope> {
   claim result.all(sent => is_safe_order(sent, @missing, @shape))
+  claim result.all(sent => is_planned_order(sent, @plan))
 
   // A fragment counts as missing until it's reported as rebuilt.
   claim every cell in old @missing {
@@ -67,6 +94,7 @@ pub fn Coordinator.receive(edit self, envelope: Envelope) -> List<Envelope> {
 // whole interval, and starts what it can.
 pub fn Coordinator.tick(edit self) -> List<Envelope> {
   claim result.all(sent => is_safe_order(sent, @missing, @shape))
+  claim result.all(sent => is_planned_order(sent, @plan))
   claim identical(@missing, old @missing)
 
   var orders = List<Envelope>()
@@ -80,7 +108,8 @@ pub fn Coordinator.tick(edit self) -> List<Envelope> {
 
 fn Coordinator.start_repairs(edit self) -> List<Envelope> {
   claim result.all(sent => is_safe_order(sent, @missing, @shape))
-  claim identical(@missing, old @missing) and @shape == old @shape
+  claim result.all(sent => is_planned_order(sent, @plan))
+  claim identical(@missing, old @missing)
 
   var orders = List<Envelope>()
   while @running.size < @max_running {

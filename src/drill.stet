@@ -88,6 +88,7 @@ pub fn Drill.run(self) -> Outcome {
     Coordinator.new(@shape, plan.lost, plan.repairs, @max_running),
     Network.new(@faults, rng_for(@seed, :delivery), proof_only(original)),
     @time_limit,
+    plan.last,
   )
   check_disks(ended, original)
 

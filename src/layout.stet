@@ -85,11 +85,11 @@ fn rotate(a: Size, b: Size, ring_size: Size) -> Size {
 pub fn Layout.home(self, cell: Cell) -> NodeId? { @homes[cell.row][cell.column] }
 
 pub spec fn Layout.holds(self, cell: Cell, node: NodeId) -> Bool {
-  cell.grid == @grid and @shape.has(cell) and @home(cell) == node
+  cell.grid == @grid and @shape.has(cell) and @homes[cell.row][cell.column] == node
 }
 
 pub spec fn Layout.lacks(self, cell: Cell) -> Bool {
-  cell.grid == @grid and @shape.has(cell) and @home(cell) is none
+  cell.grid == @grid and @shape.has(cell) and @homes[cell.row][cell.column] is none
 }
 
 // Nothing else is lost from this cell's row, or from its column.

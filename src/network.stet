@@ -37,9 +37,18 @@ type Flight { arrival: Duration, envelope: Envelope }
 fn arrives_first(a: Flight, b: Flight) -> Bool { a.arrival < b.arrival }
 
 pub fn Network.new(faults: Faults, rng: random.Rng, original: ProofOnly<Backup>) -> Network {
-  claim result.original == original
+  claim result.original == original and result.carried().is_empty()
 
   Network { faults, rng, original }
+}
+
+// The messages that are on their way.
+pub spec fn Network.carried(self) -> [Envelope] {
+  @in_flight.items().map(flight => flight.envelope)
+}
+
+pub spec fn is_among(envelope: Envelope, others: [Envelope]) -> Bool {
+  others.any(other => identical(other, envelope))
 }
 
 pub fn Network.is_empty(self) -> Bool { @in_flight.is_empty() }
@@ -47,6 +56,9 @@ pub fn Network.is_empty(self) -> Bool { @in_flight.is_empty() }
 pub fn Network.send(edit self, take envelope: Envelope) {
   proved require envelope.is_genuine(@original)
   claim @original == old @original
+  claim every each in @carried() {
+    identical(each, old envelope) or is_among(each, (old self).carried())
+  }
 
   @traffic.count(envelope)
   if @rng.below(100) < @faults.loss {
@@ -67,6 +79,10 @@ pub fn Network.next_arrival(edit self, deadline: Duration) -> Envelope? {
   claim @original == old @original
   claim if result is some(envelope) { envelope.is_genuine(@original) }
 
+  // It never makes a message up, or alters one.
+  claim if result is some(envelope) { is_among(envelope, (old self).carried()) }
+  claim every each in @carried() { is_among(each, (old self).carried()) }
+
   if @in_flight.peek() is some(first) and first.arrival <= deadline {
     flight = @in_flight.pop(arrives_first) else panic("there's a message in flight")
     @now = flight.arrival
@@ -80,6 +96,9 @@ pub fn Network.next_arrival(edit self, deadline: Duration) -> Envelope? {
 fn Network.launch(edit self, take envelope: Envelope) {
   proved require envelope.is_genuine(@original)
   claim @original == old @original
+  claim every each in @carried() {
+    identical(each, old envelope) or is_among(each, (old self).carried())
+  }
 
   var arrival = @now + Duration.from_ms(@rng.between(1, longest_usual_delay.ms()))
   if @rng.below(100) < @faults.late {

@@ -45,9 +45,16 @@ spec fn Job.is_genuine(self, original: Backup) -> Bool {
 // Starts with the backup's fragments for these cells, and knows nothing of the others.
 pub fn Node.new(id: NodeId, original: Backup, cells: [Cell]) -> Node {
   claim result.id == id and result.original == original
+  claim every cell: Cell {
+    result.disk.has(cell) == cells.has(cell) and result.is_given(cell) == cells.has(cell)
+  }
 
   var disk = Map<Cell, Fragment>()
-  for cell in cells { disk[cell] = original.fragment(cell) }
+  for done, cell in cells {
+    invariant every each: Cell { disk.has(each) == cells[..done].has(each) }
+
+    disk[cell] = original.fragment(cell)
+  }
 
   Node {
     id,
@@ -56,6 +63,20 @@ pub fn Node.new(id: NodeId, original: Backup, cells: [Cell]) -> Node {
     shape: original.shape,
     grid_count: original.grids.size,
     fragment_size: original.fragment_size,
+  }
+}
+
+// The fragment is on its disk, or it has taken an order to rebuild it.
+pub spec fn Node.is_given(self, cell: Cell) -> Bool {
+  @disk.has(cell) or (@jobs.get(cell) is some(job) and job.purpose is :keep)
+}
+
+// No two of the fragments that it has been given share a row or a column.
+pub spec fn Node.has_no_neighbors(self) -> Bool {
+  every a: Cell {
+    every b: Cell {
+      if @is_given(a) and @is_given(b) { not a.is_neighbor_of(b) }
+    }
   }
 }
 
@@ -72,6 +93,15 @@ pub fn Node.receive(edit self, envelope: Envelope) -> List<Envelope> {
   }
 
   claim every cell, _ in old @disk { @disk.has(cell) }
+
+  // It keeps only what it's ordered to rebuild, and gives no such orders itself.
+  claim every cell: Cell {
+    if @is_given(cell) {
+      (old self).is_given(cell) or (envelope.message is :rebuild(order) and order.target == cell)
+    }
+  }
+
+  claim result.all(sent => sent.message is not :rebuild(_))
 
   job = match envelope.message {
     :rebuild(request) if @disk.has(request.target) => {
@@ -93,6 +123,7 @@ pub fn Node.receive(edit self, envelope: Envelope) -> List<Envelope> {
 // Call this at regular intervals. It asks again for pieces that have taken a whole interval.
 pub fn Node.tick(edit self) -> List<Envelope> {
   claim @original == old @original and identical(@disk, old @disk)
+  claim every cell: Cell { @is_given(cell) == (old self).is_given(cell) }
   claim result.all(sent => sent.message is :gather(_))
 
   var questions = List<Envelope>()
@@ -107,7 +138,7 @@ pub fn Node.tick(edit self) -> List<Envelope> {
 // Begins a job with what's on this node's own disk.
 fn Node.start(self, request: Request, asker: Address, purpose: Purpose) -> Job {
   require request.target.grid < @grid_count and @shape.has(request.target)
-  claim result.request == request and result.is_genuine(@original)
+  claim result.request == request and result.purpose == purpose and result.is_genuine(@original)
 
   spec members = @original.members(request.target, request.axis)
   line = @shape.line_through(request.target, request.axis)
@@ -130,6 +161,11 @@ fn Node.add_piece(edit self, target: Cell, axis: Axis, piece: Piece) -> List<Env
   }
 
   claim every cell, _ in old @disk { @disk.has(cell) }
+  claim every cell: Cell {
+    if @is_given(cell) { (old self).is_given(cell) }
+  }
+
+  claim result.all(sent => sent.message is not :rebuild(_))
 
   var job = @jobs.swap_remove(target) else return []      // The job has already finished.
   if job.request.axis == axis { _ = job.sum.add(piece) }  // This refuses a second copy.
@@ -143,7 +179,12 @@ fn Node.finish(edit self, take job: Job) -> Envelope {
   proved require job.is_genuine(@original)
   claim @original == old @original and result.is_genuine(@original)
   claim if result.message is :rebuilt(cell) { @disk.has(cell) }
-  claim every cell, _ in old @disk { @disk.has(cell) }
+  claim every cell: Cell {
+    @disk.has(cell)
+      == ((old @disk).has(cell) or (old job.purpose is :keep and cell == old job.request.target))
+  }
+
+  claim identical(@jobs, old @jobs) and result.message is not :rebuild(_)
 
   Request { target, axis, .. } = job.request
   if job.purpose is :pass_on { return letter(@id, job.asker, :piece(target, axis, job.sum)) }

@@ -16,7 +16,7 @@ pub spec fn Placement.home(self, cell: Cell) -> NodeId? {
   if cell.grid < @layouts.size
       and @layouts[cell.grid].grid == cell.grid
       and @layouts[cell.grid].shape.has(cell) {
-    @layouts[cell.grid].home(cell)
+    @layouts[cell.grid].homes[cell.row][cell.column]
   } else {
     none
   }
@@ -29,4 +29,11 @@ pub spec fn Placement.calls_for(self, repair: Repair) -> Bool {
 
 pub spec fn Placement.with_grid(self, layout: Layout) -> Placement {
   Placement { layouts: @layouts + [layout] }
+}
+
+pub proof fn keeps_neighbors_apart(homes: Placement, a: Cell, b: Cell) {
+  require a.is_neighbor_of(b) and homes.home(a) is not none
+  claim homes.home(a) != homes.home(b)
+
+  layout.neighbors_differ(homes.layouts[a.grid], a, b)
 }

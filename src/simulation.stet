@@ -6,6 +6,7 @@ import ./grid { Cell }
 import ./messages { Envelope }
 import ./network { Network }
 import ./node { Node }
+import ./placement { Placement }
 
 // A repair takes six messages in a row, so without faults it's never overdue.
 const tick_interval = network.longest_usual_delay * 10
@@ -15,8 +16,40 @@ pub type Simulation {
   pub readonly network: Network,
   coordinator: Coordinator,
   busy: Set<NodeId> = Set(),  // The nodes that are waiting for pieces. Only they need ticks.
+  pub readonly homes: ProofOnly<Placement>,  // Where the plan puts each fragment.
 }
   claim every _, each in @nodes { each.original == @network.original }
+
+  // A node is given only the fragments that the plan has for it.
+  claim every id, each in @nodes {
+    every cell: Cell {
+      if each.is_given(cell) { @homes.home(cell) == id }
+    }
+  }
+  claim @coordinator.plan.all(repair => @homes.calls_for(repair))
+  claim @network.carried().all(envelope => goes_home(envelope, @homes))
+
+  // No node comes or goes, and no disk loses a fragment.
+  claim every method { is_kept(old @nodes, @nodes) and @homes == old @homes }
+
+// If it's an order to rebuild a fragment, it's addressed to that fragment's planned home.
+spec fn goes_home(envelope: Envelope, homes: Placement) -> Bool {
+  if envelope.message is :rebuild(order) {
+    envelope.to is :node(id) and homes.home(order.target) == id
+  }
+}
+
+pub spec fn is_on_disk(nodes: Map<NodeId, Node>, id: NodeId, cell: Cell) -> Bool {
+  nodes.get(id) is some(holder) and holder.disk.has(cell)
+}
+
+spec fn is_kept(before: Map<NodeId, Node>, after: Map<NodeId, Node>) -> Bool {
+  every id: NodeId { after.has(id) == before.has(id) } and every id: NodeId {
+    every cell: Cell {
+      if is_on_disk(before, id, cell) { is_on_disk(after, id, cell) }
+    }
+  }
+}
 
 // Starts a node for each of `holdings`, and runs until all is quiet or the time is up.
 pub fn run(
@@ -25,8 +58,19 @@ pub fn run(
   take coordinator: Coordinator,
   take network: Network,
   time_limit: Duration,
+  homes: ProofOnly<Placement>,
 ) -> Simulation {
-  proved require network.original == original
+  proved require network.original == original and network.carried().is_empty()
+  proved require every id, cells in holdings { cells.all(cell => homes.home(cell) == id) }
+  proved require coordinator.plan.all(repair => homes.calls_for(repair))
+  claim result.homes == homes
+  claim every id: NodeId { result.nodes.has(id) == holdings.has(id) }
+
+  // No node is given two fragments from the same row or column.
+  claim every _, each in result.nodes { each.has_no_neighbors() }
+
+  // Every fragment that survived is still on its disk.
+  claim every id, cells in holdings { cells.all(cell => is_on_disk(result.nodes, id, cell)) }
 
   // Whatever the network does, every fragment on every disk matches the original byte for byte.
   claim every _, each in result.nodes {
@@ -34,12 +78,38 @@ pub fn run(
   }
 
   var nodes = Map<NodeId, Node>()
-  for id, cells in holdings { nodes[id] = Node.new(id, original, cells) }
+  for id, cells in holdings {
+    invariant every done: NodeId {
+      nodes.has(done) == (holdings.has(done) and not _rest.has(done))
+    }
 
-  var simulation = Simulation { nodes, network, coordinator }
+    invariant every done, each in nodes {
+      each.original == original and every cell: Cell {
+        each.disk.has(cell) == holdings[done].has(cell)
+          and each.is_given(cell) == holdings[done].has(cell)
+      }
+    }
+
+    nodes[id] = Node.new(id, original, cells)
+  }
+
+  var simulation = Simulation { nodes, network, coordinator, homes }
+  spec started = simulation
   while simulation.network.now < time_limit and not simulation.is_quiet() {
+    invariant is_kept(started.nodes, simulation.nodes) and simulation.homes == homes
+
     simulation.tick()
     simulation.deliver_until(min(simulation.network.now + tick_interval, time_limit))
+  }
+
+  prove every _, each in simulation.nodes { each.has_no_neighbors() } by {
+    prove every a: Cell {
+      every b: Cell {
+        if each.is_given(a) and each.is_given(b) and a.is_neighbor_of(b) { false }
+      }
+    } by {
+      placement.keeps_neighbors_apart(homes, a, b)
+    }
   }
 
   simulation
@@ -79,6 +149,7 @@ fn Simulation.deliver_until(edit self, deadline: Duration) {
 
 fn Simulation.send_all(edit self, take envelopes: List<Envelope>) {
   proved require envelopes.all(envelope => envelope.is_genuine(@network.original))
+  proved require envelopes.all(envelope => goes_home(envelope, @homes))
   claim @network.original == old @network.original
 
   for envelope in take envelopes {

@@ -26,3 +26,18 @@ pub proof fn few_are_ruled_out(layout: Layout, cell: Cell, nodes: [NodeId]) {
 
   pigeonhole(nodes, node => some(node), in_row + in_column)
 }
+
+pub proof fn neighbors_differ(layout: Layout, a: Cell, b: Cell) {
+  require a.is_neighbor_of(b) and layout.shape.has(a)
+  claim if layout.homes[a.row][a.column] is some(node) { not layout.holds(b, node) }
+
+  if layout.shape.has(b) and a.row != b.row {
+    rows_differ(layout, a.column, min(a.row, b.row), max(a.row, b.row))
+  }
+}
+
+proof fn rows_differ(layout: Layout, column: Size, upper: Size, lower: Size) {
+  require upper < lower < layout.shape.rows and column < layout.shape.columns
+  claim layout.homes[lower][column] is none
+    or layout.homes[lower][column] != layout.homes[upper][column]
+}
