@@ -60,6 +60,9 @@ spec fn Plan.records_failures(self, failed: Set<NodeId>) -> Bool {
       @lost.has(cell) == (@first.home(cell) is some(id) and failed.has(id))
     }
     and every cell: Cell {
+      if @last.home(cell) is not none { @first.home(cell) is not none }
+    }
+    and every cell: Cell {
       if @first.home(cell) is some(id) and not failed.has(id) {
         is_held(@holdings, id, cell) and @last.home(cell) == id
       }

@@ -218,8 +218,8 @@ fn Planner.cheapest_repair(
     for rack, nodes in @working {
       invariant (best is none) == (lowest is none)
       invariant if best is none {
-        every done, seen in @working {
-          if not _rest.has(done) { seen.all(node => layout.rules_out(target, node)) }
+        every node: NodeId {
+          if @can_use(node) and not _rest.has(node.rack) { layout.rules_out(target, node) }
         }
       }
 
@@ -228,8 +228,10 @@ fn Planner.cheapest_repair(
 
       // Even an unused node in this rack wouldn't win, so there's no need to look at any.
       if lowest is some(to_beat) and (false, crossings, link_load, 0) >= to_beat { continue }
+      spec had_none = best is none
       for at, home in nodes {
         invariant (best is none) == (lowest is none)
+        invariant if best is none { had_none }
         invariant if best is none { nodes[..at].all(node => layout.rules_out(target, node)) }
 
         cost = (needed.has(home), crossings, link_load, @node_load.get(home) else 0)
@@ -237,6 +239,12 @@ fn Planner.cheapest_repair(
         if not layout.allows(target, home) { continue }
         best = Repair { target, axis: route.axis, sources: route.sources, home, stage }
         lowest = cost
+      }
+
+      prove if best is none {
+        every node: NodeId {
+          if @can_use(node) and node.rack == rack { layout.rules_out(target, node) }
+        }
       }
     }
   }

@@ -1,12 +1,15 @@
 // Runs the coordinator and the nodes against the simulated network.
+part proofs/simulation
+
 import ./backup { Backup }
 import ./cluster { NodeId }
 import ./coordinator { Coordinator }
-import ./grid { Cell }
-import ./messages { Envelope }
+import ./grid { Axis, Cell, Shape }
+import ./messages { Envelope, Request }
 import ./network { Network }
 import ./node { Node }
 import ./placement { Placement }
+import ./planner
 
 // A repair takes six messages in a row, so without faults it's never overdue.
 const tick_interval = network.longest_usual_delay * 10
@@ -29,6 +32,12 @@ pub type Simulation {
   claim @coordinator.plan.all(repair => @homes.calls_for(repair))
   claim @network.carried().all(envelope => goes_home(envelope, @homes))
 
+  // The coordinator's records are never ahead of the disks, and nor is any message.
+  claim @homes.layouts.all(layout => layout.shape == @coordinator.shape)
+  claim lists_every_gap(@coordinator.missing, @nodes, @homes)
+  claim @network.carried()
+    .all(envelope => is_true_of_disks(envelope, @nodes, @coordinator.shape, @homes))
+
   // No node comes or goes, and no disk loses a fragment.
   claim every method { is_kept(old @nodes, @nodes) and @homes == old @homes }
 
@@ -37,6 +46,38 @@ spec fn goes_home(envelope: Envelope, homes: Placement) -> Bool {
   if envelope.message is :rebuild(order) {
     envelope.to is :node(id) and homes.home(order.target) == id
   }
+}
+
+// Whatever isn't listed as missing is on the disk where the plan has it.
+spec fn lists_every_gap(missing: Set<Cell>, nodes: Map<NodeId, Node>, homes: Placement) -> Bool {
+  every cell: Cell {
+    if homes.home(cell) is some(id) { missing.has(cell) or is_on_disk(nodes, id, cell) }
+  }
+}
+
+// An order's inputs are all there, and so is a fragment that's reported as rebuilt.
+spec fn is_true_of_disks(
+  envelope: Envelope,
+  nodes: Map<NodeId, Node>,
+  shape: Shape,
+  homes: Placement,
+) -> Bool {
+  match envelope.message {
+    :rebuild(order) => inputs_exist(order, nodes, shape)
+    :rebuilt(cell) => homes.home(cell) is some(id) and is_on_disk(nodes, id, cell)
+    :gather(_) | :piece(_, _, _) => true
+  }
+}
+
+// The order names every other member of the line, and each is on the disk of the node that it
+// names.
+spec fn inputs_exist(order: Request, nodes: Map<NodeId, Node>, shape: Shape) -> Bool {
+  line = shape.line_through(order.target, order.axis)
+  every source in order.sources { is_on_disk(nodes, source.node, line.member(source.position)) }
+    and every position in 0..line.length {
+      line.member(position) == order.target
+        or order.sources.any(source => source.position == position)
+    }
 }
 
 pub spec fn is_on_disk(nodes: Map<NodeId, Node>, id: NodeId, cell: Cell) -> Bool {
@@ -63,6 +104,15 @@ pub fn run(
   proved require network.original == original and network.carried().is_empty()
   proved require every id, cells in holdings { cells.all(cell => homes.home(cell) == id) }
   proved require coordinator.plan.all(repair => homes.calls_for(repair))
+  proved require homes.layouts.all(layout => layout.shape == coordinator.shape)
+
+  // The coordinator starts out knowing of every fragment that isn't where the plan has it.
+  proved require every cell: Cell {
+    if homes.home(cell) is some(id) {
+      coordinator.missing.has(cell) or (holdings.has(id) and holdings[id].has(cell))
+    }
+  }
+
   claim result.homes == homes
   claim every id: NodeId { result.nodes.has(id) == holdings.has(id) }
 
@@ -126,7 +176,9 @@ fn Simulation.is_quiet(self) -> Bool {
 fn Simulation.tick(edit self) {
   claim @network.original == old @network.original
 
-  @send_all(@coordinator.tick())
+  orders = @coordinator.tick()
+  proof orders_are_sound(orders, @coordinator, @nodes, @homes)
+  @send_all(orders)
   for id in @busy.keys() { @send_all(@nodes[id].tick()) }
 }
 
@@ -135,7 +187,11 @@ fn Simulation.deliver_until(edit self, deadline: Duration) {
 
   while @network.next_arrival(deadline) is some(envelope) {
     replies = match envelope.to {
-      :coordinator => @coordinator.receive(envelope)
+      :coordinator => {
+        orders = @coordinator.receive(envelope)
+        proof orders_are_sound(orders, @coordinator, @nodes, @homes)
+        orders
+      }
       :node(id) => {
         sent = @nodes[id].receive(envelope)
         if @nodes[id].is_idle() { @busy.swap_remove(id) } else { @busy.add(id) }
@@ -150,7 +206,13 @@ fn Simulation.deliver_until(edit self, deadline: Duration) {
 fn Simulation.send_all(edit self, take envelopes: List<Envelope>) {
   proved require envelopes.all(envelope => envelope.is_genuine(@network.original))
   proved require envelopes.all(envelope => goes_home(envelope, @homes))
+
+  // A repair starts only when all its inputs exist.
+  proved require envelopes.all(
+    envelope => is_true_of_disks(envelope, @nodes, @coordinator.shape, @homes)
+  )
   claim @network.original == old @network.original
+  claim identical(@nodes, old @nodes) and identical(@coordinator, old @coordinator)
 
   for envelope in take envelopes {
     @check_inputs(envelope)
