@@ -7,9 +7,10 @@ import ./grid { Axis, Cell, Count, Line, Shape }
 import ./layout { Layout }
 import ./losses { Losses }
 import ./network { Faults, Network, Traffic }
+import ./node { Node }
 import ./placement { Placement }
 import ./planner { Planner, Repair }
-import ./simulation { Simulation }
+import ./simulation { Simulation, is_on_disk }
 
 pub data Drill {
   cluster: Cluster,
@@ -30,6 +31,11 @@ pub data Outcome {
   unfinished: List<Repair>,  // These were planned, but the time ran out.
   losses: List<Losses>,
   traffic: Traffic,
+
+  // What really happened, for the claims to hold the rest up to.
+  first: ProofOnly<Placement> = proof_only(Placement { layouts: [] }),  // Before the failures.
+  lost: ProofOnly<List<Cell>> = proof_only([]),
+  nodes: ProofOnly<Map<NodeId, Node>> = proof_only(Map()),  // As they were at the end.
 }
 
 pub fn Outcome.is_complete(self) -> Bool { @restored.size == @lost_count }
@@ -82,6 +88,46 @@ spec fn Plan.has_sound_repairs(self) -> Bool {
 }
 
 pub fn Drill.run(self) -> Outcome {
+  // Every fragment had a home, and those on the failed nodes are the ones that count as lost.
+  claim every cell: Cell { (result.first.home(cell) is not none) == @has(cell) }
+  claim every cell: Cell {
+    result.lost.has(cell) == (result.first.home(cell) is some(id) and @failed.has(id))
+  }
+
+  claim result.lost.all_distinct(cell => cell) and result.lost_count == result.lost.size
+
+  // Only working nodes have anything, and none has two fragments from the same row or column.
+  claim every id: NodeId { result.nodes.has(id) == @is_working(id) }
+  claim every _, each in result.nodes { each.has_no_neighbors() }
+
+  // A fragment that wasn't lost is still where it was.
+  claim every cell: Cell {
+    if result.first.home(cell) is some(id) and not @failed.has(id) {
+      is_on_disk(result.nodes, id, cell)
+    }
+  }
+
+  // Nothing is reported as restored unless it was lost and is on a working disk, and nothing twice.
+  claim result.restored.all_distinct(repair => repair.target)
+  claim every repair in result.restored {
+    result.lost.has(repair.target)
+      and @is_working(repair.home)
+      and is_on_disk(result.nodes, repair.home, repair.target)
+  }
+
+  claim every repair in result.unfinished {
+    not is_on_disk(result.nodes, repair.home, repair.target)
+  }
+
+  // The command reports success only if the whole backup is on working disks.
+  claim if result.is_complete() {
+    every cell: Cell {
+      if @has(cell) {
+        any id: NodeId { @is_working(id) and is_on_disk(result.nodes, id, cell) }
+      }
+    }
+  }
+
   var rng = rng_for(@seed, :contents)
   original = backup.generate(@shape, @fragment_size, @grid_count, edit rng)
   plan = @plan()
@@ -95,12 +141,18 @@ pub fn Drill.run(self) -> Outcome {
   )
   check_disks(ended, original)
 
+  restored = plan.repairs.filter(repair => ended.holds(repair.home, repair.target))
+  proof pigeonhole(restored, repair => repair.target, plan.lost)
+
   Outcome {
     lost_count: plan.lost.size,
-    restored: plan.repairs.filter(repair => ended.holds(repair.home, repair.target)),
+    restored,
     unfinished: plan.repairs.filter(repair => not ended.holds(repair.home, repair.target)),
     losses: plan.losses,
     traffic: ended.network.traffic,
+    first: plan.first,
+    lost: proof_only(plan.lost),
+    nodes: proof_only(ended.nodes),
   }
 }
 
