@@ -5,11 +5,11 @@ import ./cluster { Cluster, NodeId }
 import ./coordinator { Coordinator }
 import ./grid { Axis, Cell, Count, Line, Shape }
 import ./layout { Layout }
-import ./losses { Losses }
+import ./losses { Losses, block_each_other, is_beyond_repair }
 import ./network { Faults, Network, Traffic }
 import ./node { Node }
 import ./placement { Placement }
-import ./planner { Planner, Repair }
+import ./planner { Planner, Repair, enough_nodes_leave_no_repair }
 import ./simulation { Simulation, is_on_disk }
 
 pub data Drill {
@@ -59,6 +59,10 @@ pub spec fn Drill.has(self, cell: Cell) -> Bool { cell.grid < @grid_count and @s
 
 pub spec fn Drill.is_working(self, id: NodeId) -> Bool { @cluster.has(id) and not @failed.has(id) }
 
+pub spec fn Drill.has_enough_nodes(self) -> Bool {
+  @cluster.nodes().filter(id => not @failed.has(id)).size >= @shape.span()
+}
+
 // Each fragment is lost if its node has failed, and otherwise stays there. No node has any others.
 spec fn Plan.records_failures(self, failed: Set<NodeId>) -> Bool {
   @lost.all_distinct(cell => cell)
@@ -85,6 +89,20 @@ spec fn Plan.has_sound_repairs(self) -> Bool {
   @repairs.all_distinct(repair => repair.target) and every repair in @repairs {
     @last.calls_for(repair) and @lost.has(repair.target) and @holdings.has(repair.home)
   }
+}
+
+// The losses are the lost fragments that have no repair, each listed under its own grid.
+spec fn Plan.explains_losses(self) -> Bool {
+  every cell in @lost {
+    @repairs.any(repair => repair.target == cell) or @losses.any(left => left.has(cell))
+  }
+    and every left in @losses {
+      block_each_other(left.unrecoverable) and every cell: Cell {
+        if left.has(cell) {
+          cell.grid == left.grid and @lost.has(cell) and @last.home(cell) is none
+        }
+      }
+    }
 }
 
 pub fn Drill.run(self) -> Outcome {
@@ -119,6 +137,32 @@ pub fn Drill.run(self) -> Outcome {
     not is_on_disk(result.nodes, repair.home, repair.target)
   }
 
+  // No lost fragment goes unreported.
+  claim every cell in result.lost {
+    result.restored.any(repair => repair.target == cell)
+      or result.unfinished.any(repair => repair.target == cell)
+      or result.losses.any(left => left.has(cell))
+  }
+
+  // What's reported as unrecoverable or short of homes was lost, and is on no disk.
+  claim every left in result.losses {
+    every cell: Cell {
+      if left.has(cell) {
+        result.lost.has(cell) and every _, each in result.nodes { not each.disk.has(cell) }
+      }
+    }
+  }
+
+  // A fragment is called unrecoverable only if no order of repairs would bring it back.
+  claim every left in result.losses {
+    every cell in left.unrecoverable {
+      cell.grid == left.grid and is_beyond_repair(cell, result.lost)
+    }
+  }
+
+  // With enough nodes, every other lost fragment has a repair.
+  claim if @has_enough_nodes() { result.losses.all(left => left.unplaced.is_empty()) }
+
   // The command reports success only if the whole backup is on working disks.
   claim if result.is_complete() {
     every cell: Cell {
@@ -143,6 +187,11 @@ pub fn Drill.run(self) -> Outcome {
 
   restored = plan.repairs.filter(repair => ended.holds(repair.home, repair.target))
   proof pigeonhole(restored, repair => repair.target, plan.lost)
+  prove every left in plan.losses {
+    every cell in left.unrecoverable { is_beyond_repair(cell, plan.lost) }
+  } by {
+    losses.blocked_cells_stay_lost(left.unrecoverable, plan.lost)
+  }
 
   Outcome {
     lost_count: plan.lost.size,
@@ -162,8 +211,11 @@ fn Drill.plan(self) -> Plan {
   claim every cell: Cell { (result.first.home(cell) is not none) == @has(cell) }
   claim result.records_failures(@failed)
   claim result.has_sound_repairs()
+  claim result.explains_losses()
+  claim if @has_enough_nodes() { result.losses.all(left => left.unplaced.is_empty()) }
 
   working = @cluster.nodes().filter(id => not @failed.has(id))
+  prove @has_enough_nodes() == (working.size >= @shape.span())
   var plan = Plan { holdings: Map.of(working, id => (id, List<Cell>())) }
   var planner = Planner.new(working), rng = rng_for(@seed, :placement)
   for grid in 0..@grid_count {
@@ -178,20 +230,34 @@ fn Drill.plan(self) -> Plan {
 
     invariant plan.records_failures(@failed)
     invariant plan.has_sound_repairs()
+    invariant plan.explains_losses()
+    invariant if working.size >= @shape.span() { plan.losses.all(left => left.unplaced.is_empty()) }
 
-    plan.add_grid(layout.scatter(grid, @shape, @cluster, edit rng), @failed, edit planner)
+    plan.add_grid(
+      layout.scatter(grid, @shape, @cluster, edit rng),
+      @failed,
+      proof_only(working),
+      edit planner,
+    )
   }
 
   plan
 }
 
 // Takes a grid's first layout, and plans for the loss of the failed nodes.
-fn Plan.add_grid(edit self, take homes: Layout, failed: Set<NodeId>, edit planner: Planner) {
+fn Plan.add_grid(
+  edit self,
+  take homes: Layout,
+  failed: Set<NodeId>,
+  working: ProofOnly<List<NodeId>>,
+  edit planner: Planner,
+) {
   proved require @first.covers(homes.grid, homes.shape) and @last.covers(homes.grid, homes.shape)
   proved require every cell: Cell { not homes.lacks(cell) }
   proved require every id: NodeId { planner.can_use(id) == @holdings.has(id) }
   proved require every id, _ in @holdings { not failed.has(id) }
-  proved require @records_failures(failed) and @has_sound_repairs()
+  proved require @records_failures(failed) and @has_sound_repairs() and @explains_losses()
+  proved require working.all_distinct(id => id) and working.all(id => planner.can_use(id))
   claim @first == (old @first).with_grid(old homes)
     and @last.covers(old homes.grid + 1, old homes.shape)
   claim every id: NodeId {
@@ -200,6 +266,11 @@ fn Plan.add_grid(edit self, take homes: Layout, failed: Set<NodeId>, edit planne
 
   claim @records_failures(failed)
   claim @has_sound_repairs()
+  claim @explains_losses()
+  claim if working.size >= old homes.shape.span()
+      and (old @losses).all(left => left.unplaced.is_empty()) {
+    @losses.all(left => left.unplaced.is_empty())
+  }
 
   @first = proof_only(@first.with_grid(homes))
   homes.lose(failed)
@@ -208,6 +279,7 @@ fn Plan.add_grid(edit self, take homes: Layout, failed: Set<NodeId>, edit planne
   @lost.append(homes.lost())
   @repairs.append(planner.plan(edit homes))
   @last = proof_only(@last.with_grid(homes))
+  proof enough_nodes_leave_no_repair(planner, homes, working)
   if losses.diagnose(homes) is some(left) { @losses.push(left) }
 
   prove every cell: Cell {

@@ -16,6 +16,9 @@ pub data Line { grid: Size, axis: Axis, index: Size, length: Count }
 
 pub fn Shape.has(self, cell: Cell) -> Bool { cell.row < @rows and cell.column < @columns }
 
+// How many cells a row and a column have between them.
+pub spec fn Shape.span(self) -> Int { @rows + @columns - 1 }
+
 // Returns one grid's cells, row by row.
 pub fn Shape.cells(self, grid: Size) -> List<Cell> {
   claim result.all(cell => cell.grid == grid and @has(cell))

@@ -99,6 +99,13 @@ pub spec fn Layout.surrounds(self, cell: Cell, axis: Axis) -> Bool {
   }
 }
 
+// Nothing that's lost could be repaired next, even if it had a home.
+pub spec fn Layout.is_stuck(self) -> Bool {
+  every cell: Cell {
+    if @lacks(cell) { not @surrounds(cell, :row) and not @surrounds(cell, :column) }
+  }
+}
+
 // The node has another fragment from this cell's row or column.
 pub spec fn Layout.rules_out(self, cell: Cell, node: NodeId) -> Bool {
   any other: Cell { cell.is_neighbor_of(other) and @holds(other, node) }

@@ -10,25 +10,26 @@ pub data Losses {
   unplaced: List<Cell>,  // Parity would do, but there's no home for these or for what they need.
 }
 
+pub spec fn Losses.has(self, cell: Cell) -> Bool { @unrecoverable.has(cell) or @unplaced.has(cell) }
+
 // The cells can be rebuilt in this order. When each one's turn comes, everything else that was lost
 // from its row is back, or else everything from its column.
-pub spec fn is_repair_order(order: [Cell], damaged: Layout) -> Bool {
+pub spec fn is_repair_order(order: [Cell], lost: [Cell]) -> Bool {
   every turn, cell in order {
-    is_last_gap(cell, :row, order[..turn], damaged)
-      or is_last_gap(cell, :column, order[..turn], damaged)
+    is_last_gap(cell, :row, order[..turn], lost) or is_last_gap(cell, :column, order[..turn], lost)
   }
 }
 
-pub spec fn is_last_gap(cell: Cell, axis: Axis, rebuilt: [Cell], damaged: Layout) -> Bool {
+pub spec fn is_last_gap(cell: Cell, axis: Axis, rebuilt: [Cell], lost: [Cell]) -> Bool {
   every other: Cell {
-    if damaged.lacks(other) and cell.is_in_line_with(other, axis) { rebuilt.has(other) }
+    if lost.has(other) and cell.is_in_line_with(other, axis) { rebuilt.has(other) }
   }
 }
 
 // The cell is lost, and no order of row and column repairs would bring it back.
-pub spec fn is_beyond_repair(cell: Cell, damaged: Layout) -> Bool {
-  damaged.lacks(cell) and every order: List<Cell> {
-    if is_repair_order(order, damaged) { not order.has(cell) }
+pub spec fn is_beyond_repair(cell: Cell, lost: [Cell]) -> Bool {
+  lost.has(cell) and every order: List<Cell> {
+    if is_repair_order(order, lost) { not order.has(cell) }
   }
 }
 
@@ -45,8 +46,7 @@ pub spec fn is_blocked_by(cell: Cell, others: [Cell]) -> Bool {
 // Takes a layout whose repairs have been planned, and returns none if it's whole.
 pub fn diagnose(planned: Layout) -> Losses? {
   claim every cell: Cell {
-    planned.lacks(cell)
-      == (result is some(left) and (left.unrecoverable.has(cell) or left.unplaced.has(cell)))
+    planned.lacks(cell) == (result is some(left) and left.has(cell))
   }
 
   claim if result is some(left) {
@@ -55,7 +55,8 @@ pub fn diagnose(planned: Layout) -> Losses? {
 
   // Only the fragments that no order of repairs would reach are called unrecoverable.
   claim if result is some(left) {
-    every cell in left.unrecoverable { is_beyond_repair(cell, planned) }
+    block_each_other(left.unrecoverable)
+      and every cell in left.unrecoverable { is_beyond_repair(cell, planned.lost()) }
   }
 
   // No fragments that block each other are put down to a lack of homes.
@@ -67,11 +68,14 @@ pub fn diagnose(planned: Layout) -> Losses? {
     }
   }
 
+  claim if result is some(left) and planned.is_stuck() { left.unplaced.is_empty() }
+
   lost = planned.lost()
+  prove if planned.is_stuck() { block_each_other(lost) }
   if lost.is_empty() { return none }
 
   unrecoverable = beyond_parity(lost)
-  proof blocked_cells_stay_lost(unrecoverable, planned)
+  proof blocked_cells_stay_lost(unrecoverable, lost)
   blocked = Set.of(unrecoverable)
   Losses { grid: planned.grid, unrecoverable, unplaced: lost.filter(cell => not blocked.has(cell)) }
 }

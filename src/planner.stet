@@ -1,4 +1,6 @@
 // Finds which repairs unlock others, and picks a line and a new home for each.
+part proofs/planner
+
 import ./cluster { NodeId }
 import ./grid { Axis, Cell }
 import ./layout { Layout }

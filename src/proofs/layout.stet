@@ -4,7 +4,7 @@ part of layout
 pub proof fn few_are_ruled_out(layout: Layout, cell: Cell, nodes: [NodeId]) {
   require layout.lacks(cell) and nodes.all_distinct(node => node)
   require every node in nodes { layout.rules_out(cell, node) }
-  claim nodes.size <= layout.shape.rows + layout.shape.columns - 2
+  claim nodes.size < layout.shape.span()
 
   in_row = layout.homes[cell.row].without(cell.column)
   in_column = layout.homes.map(row => row.get(cell.column) else none).without(cell.row)

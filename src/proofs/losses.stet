@@ -9,23 +9,23 @@ proof fn count_finds_another(cells: [Cell], cell: Cell, test: fn(Cell) -> Bool) 
   count_range(cells, other => other != cell and test(other))
 }
 
-proof fn blocked_cells_stay_lost(stuck: [Cell], damaged: Layout) {
-  require block_each_other(stuck) and stuck.all(cell => damaged.lacks(cell))
-  claim every cell in stuck { is_beyond_repair(cell, damaged) }
+pub proof fn blocked_cells_stay_lost(stuck: [Cell], lost: [Cell]) {
+  require block_each_other(stuck) and stuck.all(cell => lost.has(cell))
+  claim every cell in stuck { is_beyond_repair(cell, lost) }
 
   prove every order: List<Cell> {
-    if is_repair_order(order, damaged) {
+    if is_repair_order(order, lost) {
       every cell in stuck { not order.has(cell) }
     }
   } by {
-    none_goes_first(stuck, damaged, order, order.size)
+    none_goes_first(stuck, lost, order, order.size)
   }
 }
 
-proof fn none_goes_first(stuck: [Cell], damaged: Layout, order: [Cell], turns: Int) {
-  require block_each_other(stuck) and stuck.all(cell => damaged.lacks(cell))
-  require is_repair_order(order, damaged) and 0 <= turns <= order.size
+proof fn none_goes_first(stuck: [Cell], lost: [Cell], order: [Cell], turns: Int) {
+  require block_each_other(stuck) and stuck.all(cell => lost.has(cell))
+  require is_repair_order(order, lost) and 0 <= turns <= order.size
   claim every turn in 0..turns { not stuck.has(order[turn]) }
 
-  if turns > 0 { none_goes_first(stuck, damaged, order, turns - 1) }
+  if turns > 0 { none_goes_first(stuck, lost, order, turns - 1) }
 }
