@@ -35,6 +35,21 @@ fn Sample.drill(self, faults: Faults, time_limit: Duration = 1h) -> Drill {
   }
 }
 
+// The command's default cluster and grid, with less data, and with no faults in the network.
+fn default_drill() -> Drill {
+  Drill {
+    cluster: Cluster { racks: 4, nodes_per_rack: 6 },
+    shape: Shape { rows: 7, columns: 7 },
+    grid_count: 10,
+    fragment_size: 4,
+    failed: Set.of([node(0, 0), node(1, 1), node(3, 0)]),
+    faults: Faults {},
+    max_running: 32,
+    time_limit: 1h,
+    seed: 1,
+  }
+}
+
 fn Outcome.accounts_for_every_fragment(self) -> Bool {
   var cells = (@restored + @unfinished).map(repair => repair.target)
   for each in @losses { cells.append(each.unrecoverable + each.unplaced) }
@@ -44,12 +59,28 @@ fn Outcome.accounts_for_every_fragment(self) -> Bool {
 test "without faults, a repair sends one piece out of each other rack that it reads" (
   sample: Sample,
 ) {
-  outcome = sample.drill(Faults {}).run()
+  expect_least_traffic(sample.drill(Faults {}))
+}
+
+test "that's so for long lines too, and however many repairs run at once" {
+  expect_least_traffic(Drill {
+    ..default_drill(),
+    cluster: each(
+      Cluster { racks: 4, nodes_per_rack: 6 },
+      Cluster { racks: 12, nodes_per_rack: 2 },
+    ),
+    shape: each(Shape { rows: 7, columns: 7 }, Shape { rows: 12, columns: 20 }),
+    max_running: each(1, 1000),
+  })
+}
+
+fn expect_least_traffic(drill: Drill) {
+  outcome = drill.run()
   expect outcome.unfinished.is_empty() and outcome.accounts_for_every_fragment()
 
   var crossings = 0, inputs = 0
   for repair in outcome.restored {
-    for rack in 0..sample.racks {
+    for rack in 0..drill.cluster.racks {
       is_read = repair.sources.any(source => source.node.rack == rack)
       if is_read and rack != repair.home.rack { crossings += 1 }
     }

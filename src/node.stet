@@ -208,6 +208,22 @@ fn Job.is_complete(self) -> Bool {
 fn Job.questions(self, asker: NodeId) -> List<Envelope> {
   claim result.all(sent => sent.message is :gather(_))
 
+  // A helper is asked only for what's in its own rack, so it has no need to ask another.
+  claim every sent in result {
+    sent.to is :node(helper)
+      and sent.message is :gather(request)
+      and request.sources.all(source => source.node.rack == helper.rack)
+  }
+
+  // No other rack is asked for more than one piece.
+  claim every a in 0..result.size {
+    every b in 0..a {
+      if result[a].to is :node(one) and result[b].to is :node(other) and one.rack == other.rack {
+        one.rack == asker.rack
+      }
+    }
+  }
+
   missing = @request.sources.filter(source => not @sum.positions.has(source.position))
   groups = missing.group_by(source => {
     if source.node.rack == asker.rack { source.node } else { NodeId { ..source.node, slot: 0 } }
