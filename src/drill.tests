@@ -1,4 +1,4 @@
-import ./fixtures { node }
+import ./fixtures { earliest_rounds, node }
 
 // Small drills of every kind, from roomy clusters to those with no node to spare.
 data Sample {
@@ -143,4 +143,38 @@ test "long chains finish after a rack fails, when most messages come twice and m
 
   expect outcome.unfinished.is_empty() and outcome.accounts_for_every_fragment()
   expect outcome.restored.any(repair => repair.stage >= 3) and not outcome.losses.is_empty()
+}
+
+type Failures = Int where 1 <= it <= 8
+
+// The model works from the first layouts alone, so it also covers what the proofs leave out: that
+// the repairs finish, and that each is in the earliest stage that it could be.
+test "on the default grid, a faulty network restores just what the model says can be" (
+  failures: Failures,
+  seed: u16,
+) {
+  var rng = random.new(seed), placing = rng_for(seed, :placement)
+  drill = Drill {
+    ..default_drill(),
+    failed: Set.of(rng.sample(default_drill().cluster.nodes(), failures)),
+    faults: Faults { loss: 20, duplicate: 30, late: 20 },
+    seed,
+  }
+
+  var stages = Map<Cell, Size>(), stuck = List<Cell>()
+  for grid in 0..drill.grid_count {
+    first = layout.scatter(grid, drill.shape, drill.cluster, edit placing)
+    lost =
+      drill.shape.cells(grid).filter(cell => first.home(cell) is some(id) and drill.failed.has(id))
+    rounds = earliest_rounds(lost)
+    for cell in lost {
+      if rounds.get(cell) is some(round) { stages[cell] = round } else { stuck.push(cell) }
+    }
+  }
+
+  outcome = drill.run()
+  expect outcome.lost_count == stages.size + stuck.size and outcome.accounts_for_every_fragment()
+  expect Map.of(outcome.restored, repair => (repair.target, repair.stage)) == stages
+  expect outcome.losses.flat_map(each => each.unrecoverable) == stuck
+  expect outcome.is_complete() == stuck.is_empty()
 }

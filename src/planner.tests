@@ -1,5 +1,7 @@
+import random
 import ./cluster { Cluster }
 import ./fixtures { cell, drawn, node }
+import ./grid { Shape }
 
 // Plans a drawing's repairs, on three racks of five nodes unless others are given.
 fn plan_for(
@@ -55,4 +57,41 @@ test "a repair pays for more traffic sooner than take another fragment's only ho
   // The first fragment would be cheapest on a1, but b0 is in the second one's column.
   repairs = plan_for(["-- -- a0", "a2 b0 a3"], [node(0, 1), node(1, 0)])
   expect repairs.map(repair => repair.home) == [node(1, 0), node(0, 1)]
+}
+
+type Racks = Int where 2 <= it <= 8
+
+// Tries every line and every home for each repair. There are so many nodes that none is another
+// fragment's only home, so the traffic between racks has to decide.
+test "no other line or home would send less between racks" (racks: Racks, seed: u16) {
+  var rng = random.new(seed)
+  cluster = Cluster { racks, nodes_per_rack: 18.ceil_div(racks) }
+  shape = Shape { rows: 5, columns: 7 }
+  failed = Set.of(rng.sample(cluster.nodes(), 4))
+  working = cluster.nodes().filter(id => not failed.has(id))
+  var grid = layout.scatter(0, shape, cluster, edit rng), planner = Planner.new(working)
+  grid.lose(failed)
+
+  // Where each fragment is, and the stage that put it there.
+  var placed = Map<Cell, (NodeId, Size)>()
+  for each in shape.cells(0) {
+    if grid.home(each) is some(id) { placed[each] = (id, 0) }
+  }
+
+  for repair in planner.plan(edit grid) {
+    others = shape.cells(0).filter(each => each != repair.target)
+    row = others.filter(each => each.row == repair.target.row)
+    column = others.filter(each => each.column == repair.target.column)
+    taken = (row + column).filter_map(each => placed.get(each)?.0)
+    var costs = List<Size>()
+    for line in [row, column] {
+      if not line.all(each => placed.has(each) and placed[each].1 < repair.stage) { continue }
+      for home in working.filter(id => not taken.has(id)) {
+        costs.push(Set.of(line.map(each => placed[each].0.rack) + [home.rack]).size - 1)
+      }
+    }
+
+    expect costs.min() == repair.remote_racks().size
+    placed[repair.target] = (repair.home, repair.stage)
+  }
 }
