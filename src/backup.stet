@@ -17,6 +17,9 @@ pub fn generate(
   grid_count: Size,
   edit rng: random.Rng,
 ) -> Backup {
+  claim result.shape == shape and result.fragment_size == fragment_size
+  claim result.grids.size == grid_count
+
   var grids = List<List<List<Fragment>>>()
   for _ in 0..grid_count {
     content = List.filled_by(shape.rows - 1, _ => {

@@ -113,6 +113,11 @@ pub fn run(
     }
   }
 
+  // That includes those that have no repair.
+  proved require every cell: Cell {
+    if original.has(cell) and homes.home(cell) is none { coordinator.missing.has(cell) }
+  }
+
   claim result.homes == homes
   claim every id: NodeId { result.nodes.has(id) == holdings.has(id) }
 
