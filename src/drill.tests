@@ -117,6 +117,12 @@ test "a drill that's cut short accounts for every fragment" (
   if faults.loss == 100 or ms == 0 { expect outcome.restored.is_empty() }
 }
 
+// An order, a question and its answer take at least a millisecond each.
+test "nothing is delivered after the time limit, even between two ticks" {
+  outcome = Drill { ..default_drill(), time_limit: 2ms }.run()
+  expect outcome.restored.is_empty() and not outcome.unfinished.is_empty()
+}
+
 test "new homes work, and one is always found among as many nodes as a row and column span" (
   sample: Sample,
 ) {

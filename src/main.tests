@@ -67,6 +67,22 @@ test "named failures take the place of the random ones, unless both are asked fo
   })
 }
 
+test "each option sets its own part of the drill" {
+  words = "--grids 2 --rows 3 --columns 4 --fragment-size 5 --racks 6 --nodes-per-rack 7 --loss 8"
+    + " --duplicate 9 --late 10 --parallel 11 --time-limit 12s --seed 13 --fail r5n6"
+  expect cli.parse<Options>("parity-rebuild", words.words().list()).drill() == Drill {
+    cluster: Cluster { racks: 6, nodes_per_rack: 7 },
+    shape: Shape { rows: 4, columns: 5 },
+    grid_count: 2,
+    fragment_size: 5,
+    failed: Set.of([NodeId { rack: 5, slot: 6 }]),
+    faults: Faults { loss: 8, duplicate: 9, late: 10 },
+    max_running: 11,
+    time_limit: 12s,
+    seed: 13,
+  }
+}
+
 test "a seed repeats its run" with scenarios {
   with_tool(() => {
     first = run_command("{small} --seed 5 --plan")
@@ -81,6 +97,11 @@ test "drills that can't be run are refused" with scenarios {
     expect run_command("--fail r0 --fail-random 19") == refusal("can't fail 19 of 18 working disks")
     expect run_command("--racks 1")
       == refusal("it takes 7 nodes to keep a row's or a column's fragments apart")
+    for side in ["--rows", "--columns"] {
+      expect run_command("{side} 24")
+        == refusal("it takes 25 nodes to keep a row's or a column's fragments apart")
+    }
+
     expect run_command("--rows 281474976710656")
       == refusal("the backup is too large to hold in memory")
     expect run_command("--racks 281474976710656 --nodes-per-rack 281474976710656")

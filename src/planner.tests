@@ -57,6 +57,10 @@ test "a repair pays for more traffic sooner than take another fragment's only ho
   // The first fragment would be cheapest on a1, but b0 is in the second one's column.
   repairs = plan_for(["-- -- a0", "a2 b0 a3"], [node(0, 1), node(1, 0)])
   expect repairs.map(repair => repair.home) == [node(1, 0), node(0, 1)]
+
+  // The same holds with the rows and columns swapped.
+  swapped = plan_for(["-- a2", "-- b0", "a0 a3"], [node(0, 1), node(1, 0)])
+  expect swapped.map(repair => repair.home) == [node(1, 0), node(0, 1)]
 }
 
 type Racks = Int where 2 <= it <= 8
