@@ -30,7 +30,6 @@ pub fn Cluster.nodes(self) -> List<NodeId> {
   prove every node: NodeId {
     if @has(node) { nodes.has(node) }
   } by {
-    prove node.rack * @nodes_per_rack + node.slot < nodes.size
     prove nodes[node.rack * @nodes_per_rack + node.slot] == node
   }
 

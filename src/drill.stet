@@ -215,7 +215,6 @@ fn Drill.plan(self) -> Plan {
   claim if @has_enough_nodes() { result.losses.all(left => left.unplaced.is_empty()) }
 
   working = @cluster.nodes().filter(id => not @failed.has(id))
-  prove @has_enough_nodes() == (working.size >= @shape.span())
   var plan = Plan { holdings: Map.of(working, id => (id, List<Cell>())) }
   var planner = Planner.new(working), rng = rng_for(@seed, :placement)
   for grid in 0..@grid_count {

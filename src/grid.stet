@@ -30,12 +30,6 @@ pub fn Shape.cells(self, grid: Size) -> List<Cell> {
 
   var cells = List<Cell>()
   for row in 0..@rows {
-    invariant every cell: Cell {
-      cells.has(cell) == (cell.grid == grid and @has(cell) and cell.row < row)
-    }
-
-    invariant cells.all_distinct(cell => cell)
-
     for column in 0..@columns {
       invariant every cell: Cell {
         cells.has(cell)
@@ -43,8 +37,6 @@ pub fn Shape.cells(self, grid: Size) -> List<Cell> {
             and @has(cell)
             and (cell.row < row or (cell.row == row and cell.column < column)))
       }
-
-      invariant cells.all_distinct(cell => cell)
 
       cells.push(Cell { grid, row, column })
     }

@@ -172,7 +172,6 @@ pub fn Layout.lose(edit self, failed: Set<NodeId>) {
 
   cells = @shape.cells(@grid)
   for done, cell in cells {
-    invariant @grid == old @grid and @shape == old @shape
     invariant every each: Cell {
       every node: NodeId {
         @holds(each, node)

@@ -50,11 +50,7 @@ pub fn Node.new(id: NodeId, original: Backup, cells: [Cell]) -> Node {
   }
 
   var disk = Map<Cell, Fragment>()
-  for done, cell in cells {
-    invariant every each: Cell { disk.has(each) == cells[..done].has(each) }
-
-    disk[cell] = original.fragment(cell)
-  }
+  for cell in cells { disk[cell] = original.fragment(cell) }
 
   Node {
     id,

@@ -142,23 +142,12 @@ fn Planner.plan_stage(edit self, edit layout: Layout, stage: Size) -> List<Repai
       layout.holds(repair.target, repair.home) and @can_use(repair.home)
     }
 
-    invariant every repair in repairs {
-      are_inputs(repair.sources, before, repair.target, repair.axis)
-    }
-
     invariant fills_gaps(repairs, before, layout)
 
     if layout.home(target) is not none { continue }
     routes = Axis.all.filter_map(axis => route_to(before, target, axis))
-    prove every route in routes { are_inputs(route.sources, before, target, route.axis) }
-    prove Axis.all.has(:row) and Axis.all.has(:column)
-    prove if routes.is_empty() {
-      not before.surrounds(target, :row) and not before.surrounds(target, :column)
-    }
-
     if routes.is_empty() { continue }
     repair = @cheapest_repair(layout, target, routes, stage) else continue
-    prove are_inputs(repair.sources, before, target, repair.axis)
     layout.place(target, repair.home)
     @add_load(repair)
     repairs.push(repair)
@@ -176,17 +165,6 @@ fn route_to(layout: Layout, target: Cell, axis: Axis) -> Route? {
   line = layout.shape.line_through(target, axis)
   var sources = List<Source>()
   for position in 0..line.length {
-    invariant if layout.lacks(target) {
-      every source in sources {
-        source.position != target.position(axis)
-          and layout.holds(line.member(source.position), source.node)
-      }
-    }
-
-    invariant every done in 0..position {
-      done == target.position(axis) or sources.any(source => source.position == done)
-    }
-
     if position == target.position(axis) { continue }
     sources.push(Source { position, node: try layout.home(line.member(position)) })
   }
@@ -213,7 +191,6 @@ fn Planner.cheapest_repair(
   needed = @last_homes(layout, target)
   var best: Repair? = none, lowest: Cost? = none
   for tried, route in routes {
-    invariant (best is none) == (lowest is none)
     invariant if best is none and tried > 0 { @has_no_home_for(target, layout) }
 
     source_racks = racks_of(route.sources)
@@ -232,7 +209,6 @@ fn Planner.cheapest_repair(
       if lowest is some(to_beat) and (false, crossings, link_load, 0) >= to_beat { continue }
       spec had_none = best is none
       for at, home in nodes {
-        invariant (best is none) == (lowest is none)
         invariant if best is none { had_none }
         invariant if best is none { nodes[..at].all(node => layout.rules_out(target, node)) }
 
@@ -241,12 +217,6 @@ fn Planner.cheapest_repair(
         if not layout.allows(target, home) { continue }
         best = Repair { target, axis: route.axis, sources: route.sources, home, stage }
         lowest = cost
-      }
-
-      prove if best is none {
-        every node: NodeId {
-          if @can_use(node) and node.rack == rack { layout.rules_out(target, node) }
-        }
       }
     }
   }

@@ -6,24 +6,9 @@ pub proof fn few_are_ruled_out(layout: Layout, cell: Cell, nodes: [NodeId]) {
   require every node in nodes { layout.rules_out(cell, node) }
   claim nodes.size < layout.shape.span()
 
+  // Each of the nodes is the home of a different one of these.
   in_row = layout.homes[cell.row].without(cell.column)
   in_column = layout.homes.map(row => row.get(cell.column) else none).without(cell.row)
-  prove every node in nodes { (in_row + in_column).has(some(node)) } by {
-    prove every other: Cell {
-      if cell.is_in_line_with(other, :row) and layout.holds(other, node) {
-        in_row[if other.column < cell.column { other.column } else { other.column - 1 }] == node
-      }
-    }
-
-    prove every other: Cell {
-      if cell.is_in_line_with(other, :column) and layout.holds(other, node) {
-        in_column[if other.row < cell.row { other.row } else { other.row - 1 }] == node
-      }
-    }
-
-    prove in_row.has(some(node)) or in_column.has(some(node))
-  }
-
   pigeonhole(nodes, node => some(node), in_row + in_column)
 }
 

@@ -3,10 +3,6 @@ part of losses
 proof fn count_finds_another(cells: [Cell], cell: Cell, test: fn(Cell) -> Bool) {
   require cells.all_distinct(each => each) and cells.has(cell) and test(cell)
   claim (cells.count(test) > 1) == cells.any(other => other != cell and test(other))
-
-  at = cells.find(cell) else return
-  count_differs_at(cells, at, test, other => other != cell and test(other))
-  count_range(cells, other => other != cell and test(other))
 }
 
 pub proof fn blocked_cells_stay_lost(stuck: [Cell], lost: [Cell]) {

@@ -44,9 +44,6 @@ proof fn order_has_inputs(
   prove every source in order.sources {
     is_on_disk(nodes, source.node, line.member(source.position))
   } by {
-    prove homes.home(line.member(source.position)) == source.node
-    prove source.position < line.length
-    prove source.position != order.target.position(order.axis)
     input_is_not_missing(missing, shape, order.target, order.axis, source.position)
   }
 }
@@ -61,6 +58,4 @@ proof fn input_is_not_missing(
   require coordinator.has_inputs(missing, shape, target, axis)
   require position < shape.line_through(target, axis).length and position != target.position(axis)
   claim not missing.has(shape.line_through(target, axis).member(position))
-
-  prove shape.line_through(target, axis).member(position) != target
 }
