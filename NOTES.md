@@ -12,6 +12,7 @@
 4. A grid is called unrecoverable only if no order of row and column repairs would bring it back.
 5. Nothing is reported as restored unless it's on a working disk.
 6. On a network with no faults, a repair sends at most one piece out of each rack.
+7. A fragment on a working disk is never lost or moved, and a drill is complete only if every fragment is on a working disk.
 
 ## Other rules
 - A failed disk takes its node out of service. It's given no new fragments.

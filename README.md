@@ -45,16 +45,29 @@ This fails a whole rack, and lists the repairs. Those in stage 2 read what stage
 
 ## What's proved
 
-- **Every fragment on every disk matches the original byte for byte,** whichever messages are lost, repeated, late or out of order. This covers making the parity, combining pieces, the nodes' rules and the loop that delivers their messages.
-- **A repair is ordered only when no other fragment in its line is missing,** by the coordinator's records. A fragment stays missing there until it's reported as rebuilt, and a node reports only what's on its disk. The list of lost fragments that it starts from, and the nodes that an order names, aren't proved: each order is checked against the real disks as it's sent.
-- **The first layout and the planner's new homes never give a node two fragments from the same row or column.** That the disks end up that way too is checked at the end of every run.
+These hold for any cluster, grid and set of failed disks, and whichever messages are lost, repeated, late or out of order. The numbers are those of the rules in NOTES.md. Most of the claims are on `Drill.run` and in src/simulation.stet.
+
+1. **Every fragment on every disk matches the original byte for byte.** This covers making the parity, combining pieces, the nodes' rules and the loop that delivers their messages.
+2. **A repair is ordered only when all its inputs exist.** The order names every other fragment in the line, and each is on the disk of the node that's named, both when the order is sent and when it arrives. The coordinator's records start with every lost fragment, and never get ahead of the disks.
+3. **No node is given two fragments from the same row or column,** counting the survivors, the rebuilt fragments and the orders that it's still working on.
+4. **A fragment is called unrecoverable only if no order of row and column repairs would bring it back.** With as many working nodes as a row and a column have cells between them, every other lost fragment has a repair planned. With fewer, the planner leaves a fragment only if, given the homes that it has chosen, neither line is ready or no working node may take it.
+5. **What's reported as restored was lost, is on a working disk, and is listed once.** Every other lost fragment is reported as out of time, short of homes or unrecoverable.
+6. **Each time that a node asks for pieces, it asks any other rack for at most one,** and asks a helper only for what's in the helper's own rack. The rest of this rule is only tested.
+7. **Just the fragments on the failed disks are lost, and the others stay where they were.** A drill counts as complete only if every fragment of every grid is on a working disk.
+
+The proofs end at the drill's outcome, before it's put into words or turned into an exit code. They're about runs that return, so they don't rule out a panic, and they don't say that any repair finishes.
+
+## What's checked at run time
+
+A run panics if a helper is asked for a fragment that it doesn't have, or if a home's finished piece doesn't cover the rest of the line. Though they're proved, each order is also checked against the disks as it's sent, and the disks are checked for rules 1 and 3 at the end.
 
 ## What's only tested
 
-- Given enough nodes for new homes, the planner gives up on just the fragments that no order of repairs could reach. This is compared with a separate model, on all 4,096 ways to damage a grid of 3 by 4.
-- Planned repairs do finish, with up to 80% of messages lost.
-- On a sound network, a repair sends one piece out of each other rack that it reads.
-- The choice of the cheapest line and home, the report's figures, and the options.
+- Planned repairs do finish, with up to 80% of messages lost. Whole drills on the default grid are compared with a separate model.
+- On a sound network no question is repeated, so a repair sends just one piece out of each other rack that it reads. That's tried on lines of up to 20 fragments, in up to 12 racks.
+- Each repair is in the earliest stage that it could be, so none waits on itself. This and rule 4 are compared with a model on random damage to grids of up to 9 by 9, and on chains of up to 36 repairs. Another model checks rule 4 on all 4,096 ways to damage a grid of 3 by 4.
+- The line and the home send the least between racks, which is compared with trying them all. The other preferences have examples.
+- The network's faults, the traffic counts, the report's words and figures, the options and the exit codes.
 
 ## Where things are
 
@@ -66,5 +79,6 @@ This fails a whole rack, and lists the repairs. Those in stage 2 read what stage
 | piece, messages, node, coordinator | The protocol, which has no clock or network of its own |
 | network, simulation | The faulty network, and the loop that drives the protocol |
 | drill, report, main | The command |
+| placement, proofs/ | Definitions and lemmas that only the proofs use |
 
 NOTES.md has the open questions about the spec, and the rules that it leaves out.
