@@ -16,6 +16,12 @@ test "a lack of homes isn't blamed on the parity" {
   expect losses == Losses { grid: 0, unrecoverable: [], unplaced: [cell(0, 0), cell(0, 1)] }
 }
 
+test "a grid isn't short of homes if other choices would fit every fragment in" {
+  rows = ["-- d1 a1 --", "a0 -- -- --", "d1 a1 b1 --", "d0 a0 -- b1"]
+  working = [node(0, 0), node(0, 1), node(1, 1), node(3, 0), node(3, 1)]
+  expect losses_after_planning(drawn(rows), working) == none
+}
+
 test "a fragment that joins two rectangles is stuck with them" {
   rows = ["-- -- -- a0", "-- -- a0 a1", "a0 a1 -- --", "a1 a0 -- --"]
   losses = losses_after_planning(drawn(rows), [node(1, 0)]) else panic("expected losses")

@@ -51,6 +51,14 @@ test "it exits with 1 for each reason that a fragment can stay lost" with scenar
   })
 }
 
+test "a grid is restored on nine working nodes, where the cheapest homes would strand a fragment"
+    with scenarios {
+  with_tool(() => {
+    result = run_command("--grids 1 --racks 3 --nodes-per-rack 4 --seed 4 --fragment-size 10")
+    expect result.stdout.contains("Restored         11 fragments") and result.exit_code == 0
+  })
+}
+
 test "named failures take the place of the random ones, unless both are asked for" with scenarios {
   with_tool(() => {
     for (arguments, count) in [
