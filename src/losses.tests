@@ -129,3 +129,62 @@ test "a staircase is repaired from its free ends, a step at a time" {
   // This joins the two ends, in a ring that has no rectangle.
   expect longest_checked_chain(shape, stairs + [cell(side - 1, 0)]) == 0
 }
+
+// Whether the cells can all be given homes in this layout. It tries every way.
+fn can_house(cells: [Cell], layout: Layout, working: [NodeId]) -> Bool {
+  next = cells.last() else return true
+  working.any(home => {
+    if not layout.allows(next, home) { return false }
+    var housed = copy layout
+    housed.place(next, home)
+    can_house(cells[..cells.size - 1], housed, working)
+  })
+}
+
+// Any fragment that could be repaired next must be one that doesn't fit, however the repaired ones
+// are moved around. It follows that a grid is restored whenever there's any way to restore it.
+fn expect_no_needless_shortage(damaged: Layout, working: [NodeId]) {
+  var planned = copy damaged, planner = Planner.new(working)
+  repaired = planner.plan(edit planned).map(repair => repair.target)
+  for left, round in earliest_rounds(planned.lost()) {
+    if round == 1 { expect not can_house(repaired + [left], damaged, working) }
+  }
+}
+
+type SmallSide = Int where 3 <= it <= 6
+
+test "when disks fail in a small cluster, a fragment lacks a home only if no choices would fit it" (
+  rows: SmallSide,
+  columns: SmallSide,
+  seed: u16,
+) {
+  var rng = random.new(seed)
+  for _ in 0..40 {
+    cluster = Cluster { racks: 2, nodes_per_rack: max(rows, columns).ceil_div(2) + rng.below(3) }
+    failed = Set.of(rng.sample(cluster.nodes(), rng.between(2, 3)))
+    var damaged = layout.scatter(0, Shape { rows, columns }, cluster, edit rng)
+    damaged.lose(failed)
+    expect_no_needless_shortage(damaged, cluster.nodes().filter(id => not failed.has(id)))
+  }
+}
+
+// Here many fragments of one line can be lost, which would take as many failed disks.
+test "that's so for any damage, and any few working nodes" (
+  rows: SmallSide,
+  columns: SmallSide,
+  seed: u16,
+) {
+  var rng = random.new(seed)
+  shape = Shape { rows, columns }
+  cluster = Cluster { racks: 2, nodes_per_rack: rows + columns }
+  for _ in 0..40 {
+    whole = layout.scatter(0, shape, cluster, edit rng)
+    lost = rng.sample(shape.cells(0), rng.between(rows, rows + columns))
+    var damaged = Layout.empty(0, shape)
+    for each in shape.cells(0) {
+      if not lost.has(each) and whole.home(each) is some(home) { damaged.place(each, home) }
+    }
+
+    expect_no_needless_shortage(damaged, rng.sample(cluster.nodes(), rng.between(2, 5)))
+  }
+}
