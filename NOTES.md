@@ -13,6 +13,7 @@
 5. Nothing is reported as restored unless it's on a working disk.
 6. On a network with no faults, a repair sends at most one piece out of each rack.
 7. A fragment on a working disk is never lost or moved, and a drill is complete only if every fragment is on a working disk.
+8. A fragment that's ready for repair goes without a home only if no choice of homes would fit it in with those that are repaired. So a grid is short of homes only if there's no way to house all that parity can reach.
 
 ## Other rules
 - A failed disk takes its node out of service. It's given no new fragments.
@@ -20,8 +21,8 @@
 - An unrecoverable grid still gets every repair that's possible in it.
 - The first layout is random, and keeps a line's fragments on different nodes, but not in different racks. So losing a rack can make grids unrecoverable. A cluster with fewer nodes than the longest line is refused.
 - A repair is planned in the earliest stage that it can be, even if waiting would open a cheaper line.
-- The planner avoids a node that's another lost fragment's only possible home. Then it prefers the fewest pieces between racks, the least loaded rack link, and the node that has been given the least.
-- A fragment with no allowed home stays lost, and so does any that needs it. They're reported as "short of homes", and not as unrecoverable. That can't happen with as many working nodes as a row and a column have cells between them, which is 13 by default. With fewer, the planner may miss an assignment that would fit them all, since it never goes back on a choice.
+- In a small cluster, the planner reserves a home for each repair that its neighbors could otherwise leave with none. Among the other nodes, it prefers the fewest pieces between racks, the least loaded rack link, and the node that has been given the least.
+- A fragment with no allowed home stays lost, and so does any that needs it. They're reported as "short of homes", and not as unrecoverable. That can't happen with as many working nodes as a row and a column have cells between them, which is 13 by default. Where fragments compete for too few homes, the earlier stage wins, and then the earlier row and column.
 - The coordinator is in no rack and never fails, but its messages suffer the same faults.
 - A message takes 1 to 10 ms, and a late one up to a second more. Links have no limit on bandwidth. An unanswered request is repeated every 100 ms or so, until the time limit. Repairs that haven't been stored by then are reported as "out of time".
 - Traffic counts the bytes of each piece that a node sends, even if it's lost, and not the network's own duplicates. Other messages count as no bytes. A link's traffic is what enters and leaves its rack.

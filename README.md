@@ -66,7 +66,8 @@ A run panics if a helper is asked for a fragment that it doesn't have, or if a h
 - Planned repairs do finish, with up to 80% of messages lost. Whole drills on the default grid are compared with a separate model.
 - On a sound network no question is repeated, so a repair sends just one piece out of each other rack that it reads. That's tried on lines of up to 20 fragments, in up to 12 racks.
 - Each repair is in the earliest stage that it could be, so none waits on itself. This and rule 4 are compared with a model on random damage to grids of up to 9 by 9, and on chains of up to 36 repairs. Another model checks rule 4 on all 4,096 ways to damage a grid of 3 by 4.
-- The line and the home send the least between racks, which is compared with trying them all. The other preferences have examples.
+- Rule 8: a grid is short of homes only if no choice of homes would do. That's compared with trying every choice, on grids of up to 6 by 6.
+- Where no homes need to be reserved, the line and the home send the least between racks, which is compared with trying them all. The other preferences have examples.
 - The network's faults, the traffic counts, the report's words and figures, the options and the exit codes.
 
 ## Where things are
@@ -76,6 +77,7 @@ A run panics if a helper is asked for a fragment that it doesn't have, or if a h
 | grid, parity, backup | The grids and their parity |
 | cluster, layout | The nodes, and which one holds what |
 | planner, losses | The repairs, and the reasons why some fragments have none |
+| reservations, matching | The homes that a small cluster has to keep for later repairs |
 | piece, messages, node, coordinator | The protocol, which has no clock or network of its own |
 | network, simulation | The faulty network, and the loop that drives the protocol |
 | drill, report, main | The command |

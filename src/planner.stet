@@ -4,6 +4,7 @@ part proofs/planner
 import ./cluster { NodeId }
 import ./grid { Axis, Cell }
 import ./layout { Layout }
+import ./reservations
 
 // One input of a repair: a member of the line, and the node that holds it.
 pub data Source { position: Size, node: NodeId }
@@ -35,7 +36,8 @@ pub spec fn Repair.follows(self, layout: Layout) -> Bool {
 
 // The work that's planned is remembered from one grid to the next, so that it can be spread out.
 pub type Planner {
-  working: Map<Size, List<NodeId>>,     // By rack.
+  nodes: List<NodeId>,                  // Those that work.
+  working: Map<Size, List<NodeId>>,     // The same nodes, by rack.
   link_load: Map<Size, Int> = Map(),    // The pieces that will enter or leave each rack.
   node_load: Map<NodeId, Int> = Map(),  // The fragments that each node will be given.
 }
@@ -44,14 +46,15 @@ pub type Planner {
 // A line whose other members all have homes.
 data Route { axis: Axis, sources: List<Source> }
 
-// Whether another fragment needs the home, the pieces that cross between racks, the load on the
-// home's link, and the load on the home. Lower is better, and the first part that differs decides.
+// Whether the home is reserved for another fragment, the pieces that cross between racks, the load
+// on the home's link, and the load on the home. Lower is better, and the first part that differs
+// decides.
 type Cost = (Bool, Int, Int, Int)
 
 pub fn Planner.new(working: [NodeId]) -> Planner {
   claim every node: NodeId { result.can_use(node) == working.has(node) }
 
-  Planner { working: working.group_by(node => node.rack) }
+  Planner { nodes: working, working: working.group_by(node => node.rack) }
 }
 
 pub spec fn Planner.can_use(self, node: NodeId) -> Bool {
@@ -94,20 +97,26 @@ pub fn Planner.plan(edit self, edit layout: Layout) -> List<Repair> {
 
   claim identical(@working, old @working)
 
+  reserved = reservations.reserve(layout, @nodes)
   var repairs = List<Repair>(), stage = 1
   loop {
     invariant layout.extends(old layout) and identical(@working, old @working)
     invariant every repair in repairs { repair.follows(layout) and @can_use(repair.home) }
     invariant fills_gaps(repairs, old layout, layout)
 
-    planned = @plan_stage(edit layout, stage)
+    planned = @plan_stage(edit layout, reserved, stage)
     if planned.is_empty() { return repairs }
     repairs.append(planned)
     stage += 1
   }
 }
 
-fn Planner.plan_stage(edit self, edit layout: Layout, stage: Size) -> List<Repair> {
+fn Planner.plan_stage(
+  edit self,
+  edit layout: Layout,
+  reserved: Map<Cell, NodeId>,
+  stage: Size,
+) -> List<Repair> {
   claim layout.extends(old layout)
   claim every repair in result {
     layout.holds(repair.target, repair.home) and @can_use(repair.home)
@@ -147,7 +156,8 @@ fn Planner.plan_stage(edit self, edit layout: Layout, stage: Size) -> List<Repai
     if layout.home(target) is not none { continue }
     routes = Axis.all.filter_map(axis => route_to(before, target, axis))
     if routes.is_empty() { continue }
-    repair = @cheapest_repair(layout, target, routes, stage) else continue
+    needed = needed_by_neighbors(layout, target, reserved)
+    repair = @cheapest_repair(layout, target, routes, needed, stage) else continue
     layout.place(target, repair.home)
     @add_load(repair)
     repairs.push(repair)
@@ -177,6 +187,7 @@ fn Planner.cheapest_repair(
   layout: Layout,
   target: Cell,
   routes: [Route],
+  needed: Set<NodeId>,
   stage: Size,
 ) -> Repair? {
   proved require layout.lacks(target) and not routes.is_empty()
@@ -188,7 +199,6 @@ fn Planner.cheapest_repair(
       and routes.any(route => route.axis == repair.axis and route.sources == repair.sources)
   }
 
-  needed = @last_homes(layout, target)
   var best: Repair? = none, lowest: Cost? = none
   for tried, route in routes {
     invariant if best is none and tried > 0 { @has_no_home_for(target, layout) }
@@ -224,33 +234,13 @@ fn Planner.cheapest_repair(
   best
 }
 
-// Returns each node that's the only possible home for another lost fragment in the target's row or
-// column. Giving it the target would strand that fragment.
-fn Planner.last_homes(self, layout: Layout, target: Cell) -> Set<NodeId> {
-  var needed = Set<NodeId>()
-  for axis in Axis.all {
-    line = layout.shape.line_through(target, axis)
-    for position in 0..line.length {
-      other = line.member(position)
-      if other == target or layout.home(other) is not none { continue }
-      if @only_home(layout, other) is some(node) { needed.add(node) }
-    }
-  }
-
-  needed
-}
-
-fn Planner.only_home(self, layout: Layout, cell: Cell) -> NodeId? {
-  var found: NodeId? = none
-  for _, nodes in @working {
-    for node in nodes {
-      if not layout.allows(cell, node) { continue }
-      if found is not none { return none }
-      found = node
-    }
-  }
-
-  found
+// Returns the homes that are reserved for the fragments still lost from the target's row and
+// column.
+fn needed_by_neighbors(layout: Layout, target: Cell, reserved: Map<Cell, NodeId>) -> Set<NodeId> {
+  Set.of(reserved.filter_map((cell, home) => {
+    is_neighbor = cell != target and (cell.row == target.row or cell.column == target.column)
+    if is_neighbor and layout.home(cell) is none { home } else { none }
+  }))
 }
 
 fn Planner.add_load(edit self, repair: Repair) {

@@ -65,8 +65,8 @@ test "a repair pays for more traffic sooner than take another fragment's only ho
 
 type Racks = Int where 2 <= it <= 8
 
-// Tries every line and every home for each repair. There are so many nodes that none is another
-// fragment's only home, so the traffic between racks has to decide.
+// Tries every line and every home for each repair. There are so many nodes that none is reserved
+// for another fragment, so the traffic between racks has to decide.
 test "no other line or home would send less between racks" (racks: Racks, seed: u16) {
   var rng = random.new(seed)
   cluster = Cluster { racks, nodes_per_rack: 18.ceil_div(racks) }
