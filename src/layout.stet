@@ -127,13 +127,15 @@ pub fn Layout.lost(self) -> List<Cell> {
   @shape.cells(@grid).filter(cell => @home(cell) is none)
 }
 
-// Whether the node has nothing from this cell's row or column.
-pub fn Layout.allows(self, cell: Cell, node: NodeId) -> Bool {
-  claim if @lacks(cell) { result == not @rules_out(cell, node) }
+// Returns the nodes that have a fragment from this cell's row or column.
+pub fn Layout.ruled_out(self, cell: Cell) -> Set<NodeId> {
+  claim if @lacks(cell) {
+    every node: NodeId { result.has(node) == @rules_out(cell, node) }
+  }
 
   prove if @lacks(cell) {
     every column in 0..@shape.columns {
-      if @homes[cell.row][column] == node {
+      if @homes[cell.row][column] is some(node) {
         @holds(Cell { ..cell, column }, node) and @rules_out(cell, node)
       }
     }
@@ -141,13 +143,15 @@ pub fn Layout.allows(self, cell: Cell, node: NodeId) -> Bool {
 
   prove if @lacks(cell) {
     every row in 0..@shape.rows {
-      if @homes[row][cell.column] == node {
+      if @homes[row][cell.column] is some(node) {
         @holds(Cell { ..cell, row }, node) and @rules_out(cell, node)
       }
     }
   }
 
-  @homes[cell.row].all(home => home != node) and @homes.all(row => row[cell.column] != node)
+  var nodes = Set.of(@homes[cell.row].filter_map(home => home))
+  nodes.extend(@homes.filter_map(row => row[cell.column]))
+  nodes
 }
 
 pub fn Layout.place(edit self, cell: Cell, node: NodeId) {

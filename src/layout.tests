@@ -21,7 +21,7 @@ test "a node is allowed only outside the rows and columns that it has a part of"
   node = NodeId { rack: 0, slot: 0 }
   var layout = Layout.empty(0, Shape { rows: 2, columns: 3 })
   layout.place(Cell { grid: 0, row: 0, column: 1 }, node)
-  allowed = layout.shape.cells(0).filter(cell => layout.allows(cell, node))
+  allowed = layout.shape.cells(0).filter(cell => not layout.ruled_out(cell).has(node))
   expect allowed.map(cell => (cell.row, cell.column)) == [(1, 0), (1, 2)]
 }
 

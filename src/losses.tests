@@ -134,7 +134,7 @@ test "a staircase is repaired from its free ends, a step at a time" {
 fn can_house(cells: [Cell], layout: Layout, working: [NodeId]) -> Bool {
   next = cells.last() else return true
   working.any(home => {
-    if not layout.allows(next, home) { return false }
+    if layout.ruled_out(next).has(home) { return false }
     var housed = copy layout
     housed.place(next, home)
     can_house(cells[..cells.size - 1], housed, working)

@@ -199,6 +199,7 @@ fn Planner.cheapest_repair(
       and routes.any(route => route.axis == repair.axis and route.sources == repair.sources)
   }
 
+  ruled_out = layout.ruled_out(target)
   var best: Repair? = none, lowest: Cost? = none
   for tried, route in routes {
     invariant if best is none and tried > 0 { @has_no_home_for(target, layout) }
@@ -224,7 +225,7 @@ fn Planner.cheapest_repair(
 
         cost = (needed.has(home), crossings, link_load, @node_load.get(home) else 0)
         if lowest is some(to_beat) and cost >= to_beat { continue }
-        if not layout.allows(target, home) { continue }
+        if ruled_out.has(home) { continue }
         best = Repair { target, axis: route.axis, sources: route.sources, home, stage }
         lowest = cost
       }

@@ -42,7 +42,7 @@ fn fit_in(layout: Layout, working: [NodeId], edit lines: Map<Line, Matching>) ->
   loop {
     var fitted = Set<Cell>()
     for turn in next_stage(layout.shape, left) {
-      before = lines.get_or_insert(turn.completes, Matching.new())
+      edit before = lines.get_or_insert(turn.completes, Matching.new())
       usable = options(layout, turn.cell, working).filter(node => before.can_spare(node))
       if lines.get_or_insert(turn.crosses, Matching.new()).add(turn.cell, usable) {
         fitted.add(turn.cell)
@@ -72,5 +72,6 @@ fn next_stage(shape: Shape, lost: [Cell]) -> List<Turn> {
 }
 
 fn options(layout: Layout, cell: Cell, working: [NodeId]) -> List<NodeId> {
-  working.filter(node => layout.allows(cell, node))
+  ruled_out = layout.ruled_out(cell)
+  working.filter(node => not ruled_out.has(node))
 }
