@@ -52,7 +52,7 @@ These hold for any cluster, grid and set of failed disks, and whichever messages
 3. **No node is given two fragments from the same row or column,** counting the survivors, the rebuilt fragments and the orders that it's still working on.
 4. **A fragment is called unrecoverable only if no order of row and column repairs would bring it back.** With as many working nodes as a row and a column have cells between them, every other lost fragment has a repair planned. With fewer, the planner leaves a fragment only if, given the homes that it has chosen, neither line is ready or no working node may take it.
 5. **What's reported as restored was lost, is on a working disk, and is listed once.** Every other lost fragment is reported as out of time, short of homes or unrecoverable.
-6. **Each time that a node asks for pieces, it asks any other rack for at most one,** and asks a helper only for what's in the helper's own rack. The rest of this rule is only tested.
+6. **Each time that a node asks for a repair's pieces, it asks any other rack for at most one,** and asks a helper only for what's in the helper's own rack. The rest of this rule is only tested.
 7. **Just the fragments on the failed disks are lost, and the others stay where they were.** A drill counts as complete only if every fragment of every grid is on a working disk.
 
 The proofs end at the drill's outcome, before it's put into words or turned into an exit code. They're about runs that return, so they don't rule out a panic, and they don't say that any repair finishes.

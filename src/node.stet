@@ -78,6 +78,27 @@ pub spec fn Node.has_no_neighbors(self) -> Bool {
 
 pub fn Node.is_idle(self) -> Bool { @jobs.is_empty() }
 
+// For each repair, these messages ask any rack but the asker's for at most one piece. A helper is
+// asked only for what's in its own rack, so it has no need to ask another.
+pub spec fn spares_links(messages: [Envelope], asker: NodeId) -> Bool {
+  every sent in messages {
+    if sent.message is :gather(request) {
+      sent.to is :node(helper) and request.sources.all(source => source.node.rack == helper.rack)
+    }
+  }
+    and every a in 0..messages.size {
+      every b in 0..a { not ask_same_link(messages[a], messages[b], asker) }
+    }
+}
+
+spec fn ask_same_link(a: Envelope, b: Envelope, asker: NodeId) -> Bool {
+  (a.message, b.message) is (:gather(first), :gather(second))
+    and first.target == second.target
+    and (a.to, b.to) is (:node(one), :node(other))
+    and one.rack == other.rack
+    and one.rack != asker.rack
+}
+
 // Handles one message, and returns those to send.
 pub fn Node.receive(edit self, envelope: Envelope) -> List<Envelope> {
   proved require envelope.is_genuine(@original)
@@ -98,6 +119,7 @@ pub fn Node.receive(edit self, envelope: Envelope) -> List<Envelope> {
   }
 
   claim result.all(sent => sent.message is not :rebuild(_))
+  claim spares_links(result, @id)
 
   job = match envelope.message {
     :rebuild(request) if @disk.has(request.target) => {
@@ -120,10 +142,15 @@ pub fn Node.receive(edit self, envelope: Envelope) -> List<Envelope> {
 pub fn Node.tick(edit self) -> List<Envelope> {
   claim @original == old @original and identical(@disk, old @disk)
   claim every cell: Cell { @is_given(cell) == (old self).is_given(cell) }
-  claim result.all(sent => sent.message is :gather(_))
+  claim result.all(sent => sent.message is :gather(_)) and spares_links(result, @id)
 
   var questions = List<Envelope>()
   for _, edit job in @jobs {
+    invariant spares_links(questions, @id)
+    invariant every sent in questions {
+      sent.message is :gather(request) and not _rest.has(request.target)
+    }
+
     if job.is_overdue { questions.append(job.questions(@id)) }
     job.is_overdue = true
   }
@@ -161,7 +188,7 @@ fn Node.add_piece(edit self, target: Cell, axis: Axis, piece: Piece) -> List<Env
     if @is_given(cell) { (old self).is_given(cell) }
   }
 
-  claim result.all(sent => sent.message is not :rebuild(_))
+  claim result.all(sent => sent.message is :piece(_, _, _) | :rebuilt(_))
 
   var job = @jobs.swap_remove(target) else return []      // The job has already finished.
   if job.request.axis == axis { _ = job.sum.add(piece) }  // This refuses a second copy.
@@ -180,7 +207,7 @@ fn Node.finish(edit self, take job: Job) -> Envelope {
       == ((old @disk).has(cell) or (old job.purpose is :keep and cell == old job.request.target))
   }
 
-  claim identical(@jobs, old @jobs) and result.message is not :rebuild(_)
+  claim identical(@jobs, old @jobs) and result.message is :piece(_, _, _) | :rebuilt(_)
 
   Request { target, axis, .. } = job.request
   if job.purpose is :pass_on { return letter(@id, job.asker, :piece(target, axis, job.sum)) }
@@ -202,23 +229,8 @@ fn Job.is_complete(self) -> Bool {
 // Asks for what's still missing: from each neighbor in the rack, and from each other rack as a
 // whole.
 fn Job.questions(self, asker: NodeId) -> List<Envelope> {
-  claim result.all(sent => sent.message is :gather(_))
-
-  // A helper is asked only for what's in its own rack, so it has no need to ask another.
-  claim every sent in result {
-    sent.to is :node(helper)
-      and sent.message is :gather(request)
-      and request.sources.all(source => source.node.rack == helper.rack)
-  }
-
-  // No other rack is asked for more than one piece.
-  claim every a in 0..result.size {
-    every b in 0..a {
-      if result[a].to is :node(one) and result[b].to is :node(other) and one.rack == other.rack {
-        one.rack == asker.rack
-      }
-    }
-  }
+  claim result.all(sent => sent.message is :gather(request) and request.target == @request.target)
+  claim spares_links(result, asker)
 
   missing = @request.sources.filter(source => not @sum.positions.has(source.position))
   groups = missing.group_by(source => {
