@@ -55,11 +55,13 @@ These hold for any cluster, grid and set of failed disks, and whichever messages
 6. **Each time that a node asks for a repair's pieces, it asks any other rack for at most one,** and asks a helper only for what's in the helper's own rack. The rest of this rule is only tested.
 7. **Just the fragments on the failed disks are lost, and the others stay where they were.** A drill counts as complete only if every fragment of every grid is on a working disk.
 
+A run also stops before its time limit only when no message is on its way, and no node has any work in hand.
+
 The proofs end at the drill's outcome, before it's put into words or turned into an exit code. They're about runs that return, so they don't rule out a panic, and they don't say that any repair finishes.
 
 ## What's checked at run time
 
-A run panics if a helper is asked for a fragment that it doesn't have, or if a home's finished piece doesn't cover the rest of the line. Though they're proved, each order is also checked against the disks as it's sent, and the disks are checked for rules 1 and 3 at the end.
+A run panics if a helper is asked for a fragment that it doesn't have, if a home's finished piece doesn't cover the rest of the line, or if a repair would be reported as out of time while there's time left. Though they're proved, each order is also checked against the disks as it's sent, and the disks are checked for rules 1 and 3 at the end.
 
 ## What's only tested
 

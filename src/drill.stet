@@ -153,10 +153,15 @@ pub fn Drill.run(self) -> Outcome {
     losses.blocked_cells_stay_lost(left.unrecoverable, plan.lost)
   }
 
+  unfinished = plan.repairs.filter(repair => not ended.holds(repair.home, repair.target))
+  if not unfinished.is_empty() and ended.network.now < @time_limit {
+    panic("a repair is left unfinished only when the time runs out")
+  }
+
   Outcome {
     lost_count: plan.lost.size,
     restored,
-    unfinished: plan.repairs.filter(repair => not ended.holds(repair.home, repair.target)),
+    unfinished,
     losses: plan.losses,
     traffic: ended.network.traffic,
     first: plan.first,

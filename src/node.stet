@@ -44,7 +44,7 @@ spec fn Job.is_genuine(self, original: Backup) -> Bool {
 
 // Starts with the backup's fragments for these cells, and knows nothing of the others.
 pub fn Node.new(id: NodeId, original: Backup, cells: [Cell]) -> Node {
-  claim result.id == id and result.original == original
+  claim result.id == id and result.original == original and result.is_idle()
   claim every cell: Cell {
     result.disk.has(cell) == cells.has(cell) and result.is_given(cell) == cells.has(cell)
   }
@@ -141,6 +141,7 @@ pub fn Node.receive(edit self, envelope: Envelope) -> List<Envelope> {
 // Call this at regular intervals. It asks again for pieces that have taken a whole interval.
 pub fn Node.tick(edit self) -> List<Envelope> {
   claim @original == old @original and identical(@disk, old @disk)
+  claim @is_idle() == (old self).is_idle()
   claim every cell: Cell { @is_given(cell) == (old self).is_given(cell) }
   claim result.all(sent => sent.message is :gather(_)) and spares_links(result, @id)
 

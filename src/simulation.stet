@@ -22,6 +22,7 @@ pub type Simulation {
   pub readonly homes: ProofOnly<Placement>,  // Where the plan puts each fragment.
 }
   claim every _, each in @nodes { each.original == @network.original }
+  claim every id, each in @nodes { each.is_idle() or @busy.has(id) }
 
   // A node is given only the fragments that the plan has for it.
   claim every id, each in @nodes {
@@ -132,6 +133,13 @@ pub fn run(
     every cell, bytes in each.disk { original.matches(cell, bytes) }
   }
 
+  // It stops early only if no message is on its way, and nobody has any work in hand.
+  claim if result.network.now < time_limit {
+    result.network.carried().is_empty()
+      and result.coordinator.is_idle()
+      and every _, each in result.nodes { each.is_idle() }
+  }
+
   var nodes = Map<NodeId, Node>()
   for id, cells in holdings {
     invariant every done: NodeId {
@@ -139,7 +147,7 @@ pub fn run(
     }
 
     invariant every done, each in nodes {
-      each.original == original and every cell: Cell {
+      each.original == original and each.is_idle() and every cell: Cell {
         each.disk.has(cell) == holdings[done].has(cell)
           and each.is_given(cell) == holdings[done].has(cell)
       }
