@@ -61,7 +61,7 @@ The proofs end at the drill's outcome, before it's put into words or turned into
 
 ## What's checked at run time
 
-A run panics if a helper is asked for a fragment that it doesn't have, if a home's finished piece doesn't cover the rest of the line, or if a repair would be reported as out of time while there's time left. Though they're proved, each order is also checked against the disks as it's sent, and the disks are checked for rules 1 and 3 at the end.
+A run panics if a helper is asked for a fragment that it doesn't have, if a piece comes from the wrong line, if a home's finished piece doesn't cover the rest of the line, or if a repair would be reported as out of time while there's time left. Though they're proved, each order is also checked against the disks as it's sent, and the disks are checked for rules 1 and 3 at the end.
 
 ## What's only tested
 

@@ -191,8 +191,9 @@ fn Node.add_piece(edit self, target: Cell, axis: Axis, piece: Piece) -> List<Env
 
   claim result.all(sent => sent.message is :piece(_, _, _) | :rebuilt(_))
 
-  var job = @jobs.swap_remove(target) else return []      // The job has already finished.
-  if job.request.axis == axis { _ = job.sum.add(piece) }  // This refuses a second copy.
+  var job = @jobs.swap_remove(target) else return []  // The job has already finished.
+  if job.request.axis != axis { panic("all the pieces of a repair come from one line") }
+  _ = job.sum.add(piece)  // This refuses a second copy.
   if job.is_complete() { return [@finish(job)] }
   @jobs[target] = job
   []
