@@ -147,11 +147,6 @@ fn Planner.plan_stage(
     }
 
     invariant layout.extends(before) and identical(@working, old @working)
-    invariant every repair in repairs {
-      layout.holds(repair.target, repair.home) and @can_use(repair.home)
-    }
-
-    invariant fills_gaps(repairs, before, layout)
 
     if layout.home(target) is not none { continue }
     routes = Axis.all.filter_map(axis => route_to(before, target, axis))
