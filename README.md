@@ -41,7 +41,9 @@ This fails a whole rack, and lists the repairs. Those in stage 2 read what stage
     grid 0 stage 2: (2,1) to r2n0 by column from r0n0 r0n1 r2n1
     ...
 
-`--help` lists the options, such as `--loss`, `--duplicate` and `--late` for the network's faults. The exit code is 0 if everything was restored, 1 if not, and 2 for a wrong option. A run holds two copies of the data in memory.
+`--help` lists the options, such as `--loss`, `--duplicate` and `--late` for the network's faults. The exit code is 0 if everything was restored, 1 if not, 2 for a wrong option, 3 if the report couldn't be written, and 102 if memory ran out.
+
+A run holds two copies of the data in memory, about 250 bytes more for each fragment and each node, and every piece that's on its way. With large fragments and many late messages, the pieces can take more than the data.
 
 ## What's proved
 
