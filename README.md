@@ -16,6 +16,8 @@ That backs up 100 grids of 6 by 6 fragments, plus parity, on 4 racks of 6 nodes,
     Restored         602 fragments, 2,465,792 bytes
     Chained repairs  125, in chains of up to 4
     Unrecoverable    18 fragments, 73,728 bytes in 3 grids
+    Rack-safe grids  0 before, 0 after
+    Worst rack       r0, 89 grids
 
     Within racks       11,665,408 bytes
     Between racks      6,852,608 bytes

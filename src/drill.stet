@@ -12,6 +12,7 @@ import ./network { Faults, Network, Traffic }
 import ./node { Node }
 import ./placement { Placement }
 import ./planner { Planner, Repair, enough_nodes_leave_no_repair }
+import ./safety { Safety }
 import ./simulation { Simulation, is_on_disk }
 
 pub data Drill {
@@ -33,6 +34,8 @@ pub data Outcome {
   unfinished: List<Repair>,  // These were planned, but the time ran out.
   losses: List<Losses>,
   traffic: Traffic,
+  safety_before: List<Safety>,  // Of each grid, before any disk failed.
+  safety_after: List<Safety>,   // At the end, when whatever wasn't restored counts as lost.
 
   // What really happened, for the claims to hold the rest up to.
   first: ProofOnly<Placement> = proof_only(Placement { layouts: [] }),  // Before the failures.
@@ -53,9 +56,12 @@ data Plan {
   lost: List<Cell> = [],
   repairs: List<Repair> = [],
   losses: List<Losses> = [],
+  safety_before: List<Safety> = [],
+  layouts: List<Layout> = [],                                           // After all the repairs.
   first: ProofOnly<Placement> = proof_only(Placement { layouts: [] }),  // Before the failures.
-  last: ProofOnly<Placement> = proof_only(Placement { layouts: [] }),   // After all the repairs.
 }
+
+spec fn Plan.last(self) -> Placement { Placement { layouts: @layouts } }
 
 pub spec fn Drill.has(self, cell: Cell) -> Bool { cell.grid < @grid_count and @shape.has(cell) }
 
@@ -134,14 +140,14 @@ pub fn Drill.run(self) -> Outcome {
 
   var rng = rng_for(@seed, :contents)
   original = backup.generate(@shape, @fragment_size, @grid_count, edit rng)
-  plan = @plan()
+  var plan = @plan()
   ended = simulation.run(
     original,
     plan.holdings,
     Coordinator.new(@shape, plan.lost, plan.repairs, @max_running),
     Network.new(@faults, rng_for(@seed, :delivery), proof_only(original)),
     @time_limit,
-    plan.last,
+    proof_only(plan.last()),
   )
   check_disks(ended, original)
 
@@ -158,12 +164,16 @@ pub fn Drill.run(self) -> Outcome {
     panic("a repair is left unfinished only when the time runs out")
   }
 
+  forget_unfinished(edit plan.layouts, unfinished)
+
   Outcome {
     lost_count: plan.lost.size,
     restored,
     unfinished,
     losses: plan.losses,
     traffic: ended.network.traffic,
+    safety_before: plan.safety_before,
+    safety_after: plan.layouts.map(homes => safety.assess(homes)),
     first: plan.first,
     lost: proof_only(plan.lost),
     nodes: proof_only(ended.nodes),
@@ -172,7 +182,7 @@ pub fn Drill.run(self) -> Outcome {
 
 fn Drill.plan(self) -> Plan {
   claim every id: NodeId { result.holdings.has(id) == @is_working(id) }
-  claim result.first.covers(@grid_count, @shape) and result.last.covers(@grid_count, @shape)
+  claim result.first.covers(@grid_count, @shape) and result.last().covers(@grid_count, @shape)
   claim every cell: Cell { (result.first.home(cell) is not none) == @has(cell) }
   claim result.records_failures(@failed)
   claim result.has_sound_repairs()
@@ -187,7 +197,7 @@ fn Drill.plan(self) -> Plan {
       plan.holdings.has(id) == working.has(id) and planner.can_use(id) == working.has(id)
     }
 
-    invariant plan.first.covers(grid, @shape) and plan.last.covers(grid, @shape)
+    invariant plan.first.covers(grid, @shape) and plan.last().covers(grid, @shape)
     invariant every cell: Cell {
       (plan.first.home(cell) is not none) == (cell.grid < grid and @shape.has(cell))
     }
@@ -216,14 +226,14 @@ fn Plan.add_grid(
   working: ProofOnly<List<NodeId>>,
   edit planner: Planner,
 ) {
-  proved require @first.covers(homes.grid, homes.shape) and @last.covers(homes.grid, homes.shape)
+  proved require @first.covers(homes.grid, homes.shape) and @last().covers(homes.grid, homes.shape)
   proved require every cell: Cell { not homes.lacks(cell) }
   proved require every id: NodeId { planner.can_use(id) == @holdings.has(id) }
   proved require every id, _ in @holdings { not failed.has(id) }
   proved require @records_failures(failed) and @has_sound_repairs() and @explains_losses()
   proved require working.all_distinct(id => id) and working.all(id => planner.can_use(id))
   claim @first == (old @first).with_grid(old homes)
-    and @last.covers(old homes.grid + 1, old homes.shape)
+    and @last().covers(old homes.grid + 1, old homes.shape)
   claim every id: NodeId {
     planner.can_use(id) == @holdings.has(id) and @holdings.has(id) == (old @holdings).has(id)
   }
@@ -237,14 +247,15 @@ fn Plan.add_grid(
   }
 
   @first = proof_only(@first.with_grid(homes))
+  @safety_before.push(safety.assess(homes))
   homes.lose(failed)
   spec damaged = homes
   hand_out(edit @holdings, homes)
   @lost.append(homes.lost())
   @repairs.append(planner.plan(edit homes))
-  @last = proof_only(@last.with_grid(homes))
   proof enough_nodes_leave_no_repair(planner, homes, working)
   if losses.diagnose(homes) is some(left) { @losses.push(left) }
+  @layouts.push(copy homes)
 
   prove every cell: Cell {
     @first.home(cell)
@@ -256,11 +267,11 @@ fn Plan.add_grid(
   }
 
   prove every cell: Cell {
-    @last.home(cell)
+    @last().home(cell)
       == if cell.grid == homes.grid and homes.shape.has(cell) {
         homes.home(cell)
       } else {
-        (old @last).home(cell)
+        (old self).last().home(cell)
       }
   }
 
@@ -297,6 +308,11 @@ fn hand_out(edit holdings: Map<NodeId, List<Cell>>, homes: Layout) {
 
     if homes.home(cell) is some(id) { holdings[id].push(cell) }
   }
+}
+
+// Takes back the homes that were planned for fragments that never got there.
+fn forget_unfinished(edit layouts: List<Layout>, unfinished: [Repair]) {
+  for repair in unfinished { layouts[repair.target.grid].forget(repair.target) }
 }
 
 // Looks at what the nodes really hold, so that a bug can't end in a report that all is well.

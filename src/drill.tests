@@ -1,4 +1,4 @@
-import ./fixtures { earliest_rounds, node }
+import ./fixtures { earliest_rounds, judge, node }
 
 // Small drills of every kind, from roomy clusters to those with no node to spare.
 data Sample {
@@ -115,6 +115,25 @@ test "a drill that's cut short accounts for every fragment" (
   outcome = sample.drill(faults, Duration.from_ms(Int(ms) * 10)).run()
   expect outcome.accounts_for_every_fragment()
   if faults.loss == 100 or ms == 0 { expect outcome.restored.is_empty() }
+}
+
+test "safety is judged before the failures, and by just what was restored in time" (
+  sample: Sample,
+  ms: u8,
+) {
+  drill = sample.drill(Faults { loss: 20 }, Duration.from_ms(Int(ms) * 2))
+  outcome = drill.run()
+  restored = Map.of(outcome.restored, repair => (repair.target, repair.home))
+  var placing = rng_for(drill.seed, :placement)
+  for grid in 0..drill.grid_count {
+    first = layout.scatter(grid, drill.shape, drill.cluster, edit placing)
+    cells = drill.shape.cells(grid)
+    expect outcome.safety_before[grid] == judge(cells, sample.racks, cell => first.home(cell))
+    expect outcome.safety_after[grid] == judge(cells, sample.racks, cell => {
+      home = try first.home(cell)
+      if drill.failed.has(home) { restored.get(cell) } else { home }
+    })
+  }
 }
 
 // An order, a question and its answer take at least a millisecond each.

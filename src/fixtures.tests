@@ -2,6 +2,7 @@
 import ./cluster { NodeId }
 import ./grid { Cell, Shape }
 import ./layout { Layout }
+import ./safety { Safety }
 
 pub fn cell(row: Size, column: Size) -> Cell { Cell { grid: 0, row, column } }
 
@@ -37,4 +38,19 @@ pub fn earliest_rounds(lost: [Cell]) -> Map<Cell, Size> {
   }
 
   rounds
+}
+
+pub fn all_come_back(lost: [Cell]) -> Bool { earliest_rounds(lost).size == lost.size }
+
+// A slow model of one grid's safety, which tries losing each rack in turn.
+pub fn judge(cells: [Cell], racks: Size, home: fn(Cell) -> NodeId?) -> Safety {
+  if not all_come_back(cells.filter(each => home(each) is none)) { return :unrecoverable }
+
+  var fatal = List<Size>()
+  for rack in 0..racks {
+    lost = cells.filter(each => home(each) is none or home(each)?.rack == rack)
+    if not all_come_back(lost) { fatal.push(rack) }
+  }
+
+  if fatal.is_empty() { :rack_safe } else { :exposed(fatal) }
 }

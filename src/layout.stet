@@ -187,4 +187,4 @@ pub fn Layout.lose(edit self, failed: Set<NodeId>) {
   }
 }
 
-fn Layout.forget(edit self, cell: Cell) { @homes[cell.row][cell.column] = none }
+pub fn Layout.forget(edit self, cell: Cell) { @homes[cell.row][cell.column] = none }

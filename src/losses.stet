@@ -1,7 +1,7 @@
 // Explains why some of a grid's fragments have no repair in the plan.
 part proofs/losses
 
-import ./grid { Axis, Cell }
+import ./grid { Axis, Cell, Shape }
 import ./layout { Layout }
 
 pub data Losses {
@@ -74,14 +74,20 @@ pub fn diagnose(planned: Layout) -> Losses? {
   prove if planned.is_stuck() { block_each_other(lost) }
   if lost.is_empty() { return none }
 
-  unrecoverable = beyond_parity(lost)
+  unrecoverable = beyond_parity(lost, planned.shape)
   proof blocked_cells_stay_lost(unrecoverable, lost)
   blocked = Set.of(unrecoverable)
   Losses { grid: planned.grid, unrecoverable, unplaced: lost.filter(cell => not blocked.has(cell)) }
 }
 
+// Whether some order of repairs would bring back all of these cells of one grid.
+pub fn can_rebuild(lost: [Cell], shape: Shape) -> Bool {
+  // It takes four to block each other.
+  lost.size < 4 or beyond_parity(lost, shape).is_empty()
+}
+
 // Drops each cell that's the only one lost in its row or its column, until there are no more.
-fn beyond_parity(lost: [Cell]) -> List<Cell> {
+fn beyond_parity(lost: [Cell], shape: Shape) -> List<Cell> {
   proved require lost.all_distinct(cell => cell)
   proved require every a in lost {
     every b in lost { a.grid == b.grid }
@@ -104,17 +110,24 @@ fn beyond_parity(lost: [Cell]) -> List<Cell> {
       }
     }
 
-    by_row = left.group_by(cell => cell.row)
-    by_column = left.group_by(cell => cell.column)
-    blocked = left.filter(cell => by_row[cell.row].size > 1 and by_column[cell.column].size > 1)
+    in_row = tally(left, shape.rows, cell => cell.row)
+    in_column = tally(left, shape.columns, cell => cell.column)
+    blocked = left.filter(cell => in_row[cell.row] > 1 and in_column[cell.column] > 1)
     prove every cell in left { blocked.has(cell) == is_blocked_by(cell, left) } by {
       count_finds_another(left, cell, other => other.row == cell.row)
       count_finds_another(left, cell, other => other.column == cell.column)
-      prove by_row[cell.row].size == left.count(other => other.row == cell.row)
-      prove by_column[cell.column].size == left.count(other => other.column == cell.column)
+      prove in_row[cell.row] == left.count(other => other.row == cell.row)
+      prove in_column[cell.column] == left.count(other => other.column == cell.column)
     }
 
     if blocked.size == left.size { return left }
     left = blocked
   }
+}
+
+// Counts the cells in each of that many rows, or columns.
+fn tally(cells: [Cell], lines: Size, line_of: fn(Cell) -> Size) -> List<Int> {
+  var counts = List.filled(lines, 0)
+  for cell in cells { counts[line_of(cell)] += 1 }
+  counts
 }

@@ -22,6 +22,8 @@ test "a rack is rebuilt over a sound network, with just the traffic that was pla
     Restored         4 fragments, 40 bytes
     Chained repairs  none
     Unrecoverable    0 fragments, 0 bytes in 0 grids
+    Rack-safe grids  1 before, 0 after
+    Worst rack       r0, 1 grid
 
     Within racks       80 bytes
     Between racks      40 bytes

@@ -4,6 +4,7 @@ import ./drill { Drill, Outcome }
 import ./grid { Cell }
 import ./losses { Losses }
 import ./planner { Repair }
+import ./safety { Safety }
 
 // Returns a line for each repair in the plan, stage by stage within each grid.
 pub fn repairs(outcome: Outcome) -> Text {
@@ -47,7 +48,18 @@ fn results(drill: Drill, outcome: Outcome) -> List<List<Text>> {
     rows.push(["Out of time", amount(outcome.unfinished.size, size)])
   }
 
+  before = outcome.safety_before.count(each => each is :rack_safe)
+  after = outcome.safety_after.count(each => each is :rack_safe)
+  rows.push(["Rack-safe grids", "{before.with_commas()} before, {after.with_commas()} after"])
+  rows.push(["Worst rack", worst_rack(outcome.safety_after)])
   rows
+}
+
+fn worst_rack(grids: [Safety]) -> Text {
+  var exposed = Map<Size, Int>()
+  for rack in grids.flat_map(each => each.threats()) { exposed.increment(rack) }
+  worst = exposed.entry_list().min_by(rack => (-rack.value, rack.key)) else return "none"
+  "r{worst.key}, {worst.value.with_noun("grid", "grids")}"
 }
 
 fn chains(restored: [Repair]) -> Text {

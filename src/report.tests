@@ -49,6 +49,18 @@ fn mixed_outcome() -> Outcome {
       bytes_between_racks: 4000,
       bytes_by_link: Map.of_pairs([(2, 1000), (1, 4000), (0, 3000)]),
     },
+    safety_before: List.filled(9, Safety.rack_safe),
+    safety_after: [
+      :rack_safe,
+      :exposed([2]),
+      :exposed([0, 1]),
+      :rack_safe,
+      :unrecoverable,
+      :rack_safe,
+      :rack_safe,
+      :exposed([1, 2]),
+      :rack_safe,
+    ],
   }
 }
 
@@ -61,6 +73,8 @@ test "the summary has every kind of ending" {
     Unrecoverable    4 fragments, 4,000 bytes in 1 grid
     Short of homes   1 fragment, 1,000 bytes
     Out of time      1 fragment, 1,000 bytes
+    Rack-safe grids  9 before, 5 after
+    Worst rack       r1, 2 grids
 
     Within racks       5,000 bytes
     Between racks      4,000 bytes
@@ -81,4 +95,10 @@ test "repairs are listed by stage" {
     "grid 0 stage 1: (2,0) to r0n0 by row from r1n0 r1n1 (unfinished)",
     "grid 0 stage 2: (1,0) to r0n0 by row from r1n0 r1n1",
   ]
+}
+
+test "the worst rack has the most grids exposed to it, and is the lowest on a tie" {
+  expect worst_rack([:rack_safe, :unrecoverable]) == "none"
+  expect worst_rack([:exposed([10]), :exposed([9])]) == "r9, 1 grid"
+  expect worst_rack([:exposed([0, 3]), :exposed([3])]) == "r3, 2 grids"
 }

@@ -38,6 +38,8 @@ Lost             620 fragments, 2,539,520 bytes
 Restored         602 fragments, 2,465,792 bytes
 Chained repairs  125, in chains of up to 4
 Unrecoverable    18 fragments, 73,728 bytes in 3 grids
+Rack-safe grids  0 before, 0 after
+Worst rack       r0, 89 grids
 
 Within racks       11,665,408 bytes
 Between racks      6,852,608 bytes

@@ -12,11 +12,11 @@ spec fn Plan.records_failures(self, failed: Set<NodeId>) -> Bool {
       @lost.has(cell) == (@first.home(cell) is some(id) and failed.has(id))
     }
     and every cell: Cell {
-      if @last.home(cell) is not none { @first.home(cell) is not none }
+      if @last().home(cell) is not none { @first.home(cell) is not none }
     }
     and every cell: Cell {
       if @first.home(cell) is some(id) and not failed.has(id) {
-        is_held(@holdings, id, cell) and @last.home(cell) == id
+        is_held(@holdings, id, cell) and @last().home(cell) == id
       }
     }
     and every cell: Cell {
@@ -29,7 +29,7 @@ spec fn Plan.records_failures(self, failed: Set<NodeId>) -> Bool {
 // Each repair has a lost fragment of its own, and puts it on a working node.
 spec fn Plan.has_sound_repairs(self) -> Bool {
   @repairs.all_distinct(repair => repair.target) and every repair in @repairs {
-    @last.calls_for(repair) and @lost.has(repair.target) and @holdings.has(repair.home)
+    @last().calls_for(repair) and @lost.has(repair.target) and @holdings.has(repair.home)
   }
 }
 
@@ -41,7 +41,7 @@ spec fn Plan.explains_losses(self) -> Bool {
     and every left in @losses {
       block_each_other(left.unrecoverable) and every cell: Cell {
         if left.has(cell) {
-          cell.grid == left.grid and @lost.has(cell) and @last.home(cell) is none
+          cell.grid == left.grid and @lost.has(cell) and @last().home(cell) is none
         }
       }
     }
