@@ -41,6 +41,21 @@ pub fn Cluster.named(self, name: Str) -> List<NodeId> {
   @nodes().filter(node => name == node.text() or name == "r{node.rack}")
 }
 
+// Finds one node by its name, without looking through them all.
+pub fn Cluster.node_called(self, name: Str) -> NodeId? {
+  (rack, slot) = (try name.strip_prefix("r")).cut('n')
+  node = NodeId {
+    rack: try Size.of(try rack.parse_digits(10)),
+    slot: try Size.of(try (try slot).parse_digits(10)),
+  }
+
+  if node.rack < @racks and node.slot < @nodes_per_rack and name == node.text() {
+    node
+  } else {
+    none
+  }
+}
+
 expect Cluster { racks: 2, nodes_per_rack: 2 }.nodes().map(node => node.text()).join(" ")
   == "r0n0 r0n1 r1n0 r1n1"
 
@@ -49,4 +64,12 @@ test "a name means one node or one rack, and not those whose names start with it
   expect cluster.named("r1n1") == [NodeId { rack: 1, slot: 1 }]
   expect cluster.named("r1") == List.filled_by(12, slot => NodeId { rack: 1, slot })
   expect cluster.named(each("", "r", "r12", "r1n12", "r1n", "1")).is_empty()
+}
+
+test "a node is called by just the name that the report gives it" {
+  cluster = Cluster { racks: 11, nodes_per_rack: 12 }
+  expect cluster.nodes().all(node => cluster.node_called(node.text()) == node)
+  expect cluster.node_called(each("", "r1", "r1n", "rn1", "r11n0", "r0n12", "r01n0", "r1n+1"))
+    == none
+  expect cluster.node_called(each("R1n1", "r1n1n1", "r99999999999999999999n0")) == none
 }

@@ -33,6 +33,37 @@ pub fn Layout.empty(grid: Size, shape: Shape) -> Layout {
   Layout { grid, shape, homes: List.filled(shape.rows, row) }
 }
 
+// A whole grid's layout that's being written down, a row at a time.
+pub type Draft {
+  rows: List<List<NodeId>> = [],
+  in_columns: Set<(Size, NodeId)> = Set(),  // Each column, with each node that it has.
+}
+
+pub data Repeat { node: NodeId, axis: Axis }
+
+pub fn Draft.new() -> Draft { Draft {} }
+
+pub fn Draft.height(self) -> Size { @rows.size }
+
+// Fails, and changes nothing, if a node would have two fragments from the same row or column.
+pub fn Draft.add_row(edit self, take row: List<NodeId>) {
+  require @rows.is_empty() or row.size == @rows[0].size
+
+  var in_row = Set<NodeId>()
+  for column, node in row {
+    if not in_row.add(node) { fail Repeat { node, axis: :row } }
+    if @in_columns.has((column, node)) { fail Repeat { node, axis: :column } }
+  }
+
+  for column, node in row { @in_columns.add((column, node)) }
+  @rows.push(row)
+}
+
+pub fn Draft.finish(self, grid: Size) -> Layout {
+  shape = Shape { rows: @rows.size, columns: @rows[0].size }
+  Layout { grid, shape, homes: @rows.map(row => row.map(node => some(node))) }
+}
+
 // Spreads a grid over the nodes at random. Each row and each column gets an offset of its own, and
 // a cell's node is found by adding its two, so no node comes up twice along a line.
 pub fn scatter(grid: Size, shape: Shape, cluster: Cluster, edit rng: random.Rng) -> Layout {
