@@ -25,7 +25,13 @@ pub data Drill {
   max_running: Count,
   time_limit: Duration,
   seed: Int,
+  given: List<Layout>? = none,  // Where the fragments start out, if that isn't left to chance.
 }
+  where if given is some(layouts) {
+    layouts.size == grid_count and every grid, each in layouts {
+      each.grid == grid and each.shape == shape and each.lost().is_empty()
+    }
+  }
 
 // Each lost fragment is in exactly one of `restored`, `unfinished` and `losses`.
 pub data Outcome {
@@ -207,15 +213,18 @@ fn Drill.plan(self) -> Plan {
     invariant plan.explains_losses()
     invariant if working.size >= @shape.span() { plan.losses.all(left => left.unplaced.is_empty()) }
 
-    plan.add_grid(
-      layout.scatter(grid, @shape, @cluster, edit rng),
-      @failed,
-      proof_only(working),
-      edit planner,
-    )
+    plan.add_grid(@first_layout(grid, edit rng), @failed, proof_only(working), edit planner)
   }
 
   plan
+}
+
+fn Drill.first_layout(self, grid: Size, edit rng: random.Rng) -> Layout {
+  claim result.grid == grid and result.shape == @shape
+  claim every cell: Cell { not result.lacks(cell) }
+
+  if @given is some(layouts) { return layouts[grid] }
+  layout.scatter(grid, @shape, @cluster, edit rng)
 }
 
 // Takes a grid's first layout, and plans for the loss of the failed nodes.

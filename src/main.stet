@@ -4,17 +4,22 @@ import io
 import ./cluster { Cluster, NodeId }
 import ./drill { Drill }
 import ./grid { Count, Shape }
+import ./layout { Layout }
+import ./layout_file
 import ./network { Faults, Percent }
 import ./report
 
 const default_failures = 3
+const default_grids = 100
+const default_side = 6
 
 // Backs up random data on simulated nodes, fails some of their disks, and rebuilds what was lost
 // from row and column parity. Exits with 1 if anything is still missing.
 data Options {
-  grids: Size = 100,            // how many grids to back up
-  rows: Count = 6,              // rows of data in a grid, before parity
-  columns: Count = 6,           // columns of data in a grid, before parity
+  grids: Size?,                 // how many grids to back up (100 by default)
+  rows: Count?,                 // rows of data in a grid, before parity (6 by default)
+  columns: Count?,              // columns of data in a grid, before parity (6 by default)
+  layout: cli.File?,            // start from these grids, a row of node names to a line
   fragment_size: Count = 4096,  // bytes in a fragment
   racks: Count = 4,             // how many racks there are
   nodes_per_rack: Count = 6,    // how many nodes each rack has
@@ -30,6 +35,7 @@ data Options {
 }
 
 Options is cli.Cli {
+  layout as "--layout FILE",
   named_failures as "--fail NAME",
   loss as "--loss PERCENT",
   duplicate as "--duplicate PERCENT",
@@ -50,7 +56,16 @@ fn is_addressable(factors: [Int]) -> Bool {
 }
 
 fn Options.drill(self) -> Drill {
-  if not is_addressable([@rows + 1, @columns + 1, @fragment_size, max(@grids, 1)]) {
+  cluster = Cluster { racks: @racks, nodes_per_rack: @nodes_per_rack }
+  given = @read_layout(cluster)
+  grid_count = given?.size else @grids else default_grids
+  (rows, columns) = if given is some(layouts) {
+    (layouts[0].shape.rows, layouts[0].shape.columns)
+  } else {
+    ((@rows else default_side) + 1, (@columns else default_side) + 1)
+  }
+
+  if not is_addressable([rows, columns, @fragment_size, max(grid_count, 1)]) {
     fail invalid("the backup is too large to hold in memory")
   }
 
@@ -58,8 +73,7 @@ fn Options.drill(self) -> Drill {
     fail invalid("there are too many nodes to hold in memory")
   }
 
-  cluster = Cluster { racks: @racks, nodes_per_rack: @nodes_per_rack }
-  shape = Shape { rows: @rows + 1, columns: @columns + 1 }
+  shape = Shape { rows, columns }
   needed = max(shape.rows, shape.columns)
   if cluster.size() < needed {
     fail invalid("it takes {needed} nodes to keep a row's or a column's fragments apart")
@@ -68,14 +82,25 @@ fn Options.drill(self) -> Drill {
   Drill {
     cluster,
     shape,
-    grid_count: @grids,
+    grid_count,
     fragment_size: @fragment_size,
     failed: @failures(cluster),
     faults: Faults { loss: @loss, duplicate: @duplicate, late: @late },
     max_running: @parallel,
     time_limit: @time_limit,
     seed: @seed,
+    given,
   }
+}
+
+fn Options.read_layout(self, cluster: Cluster) -> List<Layout>? {
+  file = try @layout
+  if @grids is not none or @rows is not none or @columns is not none {
+    fail invalid("--grids, --rows and --columns can't be used with --layout, which sets them")
+  }
+
+  bytes = io.read(file.path()) catch e { fail invalid("can't read the layout {e}") }
+  layout_file.parse(bytes.utf8_lossy(), cluster) catch e { fail invalid(e.message) }
 }
 
 fn Options.failures(self, cluster: Cluster) -> Set<NodeId> {

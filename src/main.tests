@@ -1,5 +1,5 @@
 // These tests run the real main on a simulated machine.
-import server/scenarios { CommandResult, run_command }
+import server/scenarios { CommandResult, run_command, write_file }
 
 const small = "--grids 1 --rows 3 --columns 3 --racks 3 --nodes-per-rack 3 --fragment-size 10"
 
@@ -77,10 +77,9 @@ test "named failures take the place of the random ones, unless both are asked fo
   })
 }
 
-test "each option sets its own part of the drill" {
-  words = "--grids 2 --rows 3 --columns 4 --fragment-size 5 --racks 6 --nodes-per-rack 7 --loss 8"
-    + " --duplicate 9 --late 10 --parallel 11 --time-limit 12s --seed 13 --fail r5n6"
-  expect cli.parse<Options>("parity-rebuild", words.words().list()).drill() == Drill {
+// Stands in for main, since only a real command line can be read into options that name a file.
+fn expect_each_option() -> u8 {
+  expect cli.read<Options>("parity-rebuild").drill() == Drill {
     cluster: Cluster { racks: 6, nodes_per_rack: 7 },
     shape: Shape { rows: 4, columns: 5 },
     grid_count: 2,
@@ -91,6 +90,16 @@ test "each option sets its own part of the drill" {
     time_limit: 12s,
     seed: 13,
   }
+
+  0
+}
+
+test "each option sets its own part of the drill" with scenarios {
+  words = "--grids 2 --rows 3 --columns 4 --fragment-size 5 --racks 6 --nodes-per-rack 7 --loss 8"
+    + " --duplicate 9 --late 10 --parallel 11 --time-limit 12s --seed 13 --fail r5n6"
+  scenarios.run(expect_each_option, autostart: false, () => {
+    expect run_command(words) == CommandResult {}
+  })
 }
 
 test "a seed repeats its run" with scenarios {
@@ -117,5 +126,67 @@ test "drills that can't be run are refused" with scenarios {
     expect run_command("--racks 281474976710656 --nodes-per-rack 281474976710656")
       == refusal("there are too many nodes to hold in memory")
     expect run_command("--loss 101") == refusal("--loss must be 0 to 100")
+  })
+}
+
+// Runs a drill from this layout, on three racks with a sound network.
+fn run_layout(text: Str, arguments: Str) -> CommandResult {
+  write_file("layout.txt", text)
+  sound = "--fragment-size 100 --loss 0 --duplicate 0 --late 0"
+  run_command("--layout layout.txt --racks 3 {sound} {arguments}")
+}
+
+const safe_grid = "r0n0 r1n0 r1n1\nr1n0 r1n1 r2n0\nr2n0 r2n1 r0n1\n"
+const exposed_grid = "r0n0 r0n1 r1n0\nr0n1 r0n2 r2n0\nr1n0 r2n0 r1n1\n"
+
+test "the cheapest repairs can leave a rack-safe layout exposed" with scenarios {
+  stdout = """
+    grid 0 stage 1: (0,0) to r1n2 by row from r1n0 r1n1
+    grid 1 stage 1: (0,0) to r0n2 by row from r0n1 r1n0
+
+    Failed disks     r0n0
+    Lost             2 fragments, 200 bytes
+    Restored         2 fragments, 200 bytes
+    Chained repairs  none
+    Unrecoverable    0 fragments, 0 bytes in 0 grids
+    Rack-safe grids  1 before, 0 after
+    Worst rack       r0, 1 grid
+
+    Within racks       300 bytes
+    Between racks      100 bytes
+      as planned       100 bytes
+      if not combined  100 bytes
+    Busiest link       r0, 100 bytes
+    Messages           12 sent, 0 lost, 0 duplicated, 0 late
+
+    """
+  with_tool(() => {
+    expect run_layout("{safe_grid}\n{exposed_grid}", "--nodes-per-rack 3 --fail r0n0 --plan")
+      == CommandResult { stdout }
+  })
+}
+
+test "a layout is refused if it's faulty or unreadable, or if its shape is given too"
+    with scenarios {
+  with_tool(() => {
+    expect run_layout("r0n0 r1n0\nr1n0 r0n0\n\nr0n0 r1n0\nr2n0 r1n0\n", "")
+      == refusal("line 5 of the layout: node r1n0 is already in this column")
+    expect run_layout("\n", "") == refusal("the layout has no grids")
+    expect run_command("--layout absent.txt")
+      == refusal("can't read the layout \"absent.txt\": no such file or folder")
+
+    write_file("latin.txt", concat(["r0n0 r1n0\nr1n0 r", [0xe9]]))
+    expect run_command("--layout latin.txt")
+      == refusal("line 2 of the layout: there's no node called \"r\u{fffd}\"")
+
+    // These are refused even if they agree with the file, or with the default.
+    for option in ["--grids 1", "--grids 100", "--rows 2", "--rows 6", "--columns 6"] {
+      expect run_layout(safe_grid, option)
+        == refusal("--grids, --rows and --columns can't be used with --layout, which sets them")
+    }
+
+    write_file("layout.txt", safe_grid)
+    expect run_command("--layout layout.txt --fragment-size 281474976710656")
+      == refusal("the backup is too large to hold in memory")
   })
 }
