@@ -12,6 +12,7 @@ import ./network { Faults, Network, Traffic }
 import ./node { Node }
 import ./placement { Placement }
 import ./planner { Planner, Repair, enough_nodes_leave_no_repair }
+import ./safe_layout
 import ./safety { Safety }
 import ./simulation { Simulation, is_on_disk }
 
@@ -26,6 +27,7 @@ pub data Drill {
   time_limit: Duration,
   seed: Int,
   given: List<Layout>? = none,  // Where the fragments start out, if that isn't left to chance.
+  rack_safe: Bool = false,      // Whether to choose homes that survive the loss of a rack.
 }
   where if given is some(layouts) {
     layouts.size == grid_count and every grid, each in layouts {
@@ -224,6 +226,7 @@ fn Drill.first_layout(self, grid: Size, edit rng: random.Rng) -> Layout {
   claim every cell: Cell { not result.lacks(cell) }
 
   if @given is some(layouts) { return layouts[grid] }
+  if @rack_safe { return safe_layout.draw(grid, @shape, @cluster, edit rng) }
   layout.scatter(grid, @shape, @cluster, edit rng)
 }
 

@@ -92,7 +92,7 @@ pub fn scatter(grid: Size, shape: Shape, cluster: Cluster, edit rng: random.Rng)
   Layout { grid, shape, homes }
 }
 
-fn distinct_offsets(count: Size, limit: Size, edit rng: random.Rng) -> List<Size> {
+pub fn distinct_offsets(count: Size, limit: Size, edit rng: random.Rng) -> List<Size> {
   require count <= limit
   claim result.size == count and result.all(offset => offset < limit)
   claim every a in 0..count {
@@ -109,7 +109,7 @@ fn distinct_offsets(count: Size, limit: Size, edit rng: random.Rng) -> List<Size
 }
 
 // Adds two offsets on a ring.
-fn rotate(a: Size, b: Size, ring_size: Size) -> Size {
+pub fn rotate(a: Size, b: Size, ring_size: Size) -> Size {
   if a + b < ring_size { a + b } else { a + b - ring_size }
 }
 

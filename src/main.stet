@@ -8,6 +8,7 @@ import ./layout { Layout }
 import ./layout_file
 import ./network { Faults, Percent }
 import ./report
+import ./safe_layout
 
 const default_failures = 3
 const default_grids = 100
@@ -20,6 +21,7 @@ data Options {
   rows: Count?,                 // rows of data in a grid, before parity (6 by default)
   columns: Count?,              // columns of data in a grid, before parity (6 by default)
   layout: cli.File?,            // start from these grids, a row of node names to a line
+  rack_safe: Bool,              // choose homes that survive the loss of a rack
   fragment_size: Count = 4096,  // bytes in a fragment
   racks: Count = 4,             // how many racks there are
   nodes_per_rack: Count = 6,    // how many nodes each rack has
@@ -74,6 +76,11 @@ fn Options.drill(self) -> Drill {
   }
 
   shape = Shape { rows, columns }
+  racks = safe_layout.racks_needed(shape)
+  if @rack_safe and given is none and @racks < racks {
+    fail invalid("it takes {racks} racks to draw a rack-safe layout")
+  }
+
   needed = max(shape.rows, shape.columns)
   if cluster.size() < needed {
     fail invalid("it takes {needed} nodes to keep a row's or a column's fragments apart")
@@ -90,6 +97,7 @@ fn Options.drill(self) -> Drill {
     time_limit: @time_limit,
     seed: @seed,
     given,
+    rack_safe: @rack_safe,
   }
 }
 

@@ -190,3 +190,67 @@ test "a layout is refused if it's faulty or unreadable, or if its shape is given
       == refusal("the backup is too large to hold in memory")
   })
 }
+
+test "every grid that's drawn is rack-safe" with scenarios {
+  stdout = """
+    Failed disks     none
+    Lost             0 fragments, 0 bytes
+    Restored         0 fragments, 0 bytes
+    Chained repairs  none
+    Unrecoverable    0 fragments, 0 bytes in 0 grids
+    Rack-safe grids  1,000 before, 1,000 after
+    Worst rack       none
+
+    Within racks       0 bytes
+    Between racks      0 bytes
+      as planned       0 bytes
+      if not combined  0 bytes
+    Busiest link       none
+    Messages           0 sent, 0 lost, 0 duplicated, 0 late
+
+    """
+  with_tool(() => {
+    expect run_command("--rack-safe --grids 1000 --fragment-size 1 --fail-random 0")
+      == CommandResult { stdout }
+  })
+}
+
+test "the default grids all survive the loss of any rack, once they're drawn for it"
+    with scenarios {
+  with_tool(() => {
+    for rack in 0..4 {
+      result = run_command("--rack-safe --grids 20 --fragment-size 1 --fail r{rack}")
+      expect result.exit_code == 0 and result.stdout.contains("20 before, 0 after")
+    }
+  })
+}
+
+test "drawing takes more racks than half the longest line, and as many nodes as ever"
+    with scenarios {
+  with_tool(() => {
+    for (arguments, racks) in [
+      ("--racks 3", 4),
+      ("--racks 1", 4),
+      ("--rows 2 --columns 7 --racks 4", 5),
+      ("--rows 8 --columns 2 --racks 4", 5),
+    ] {
+      expect run_command("--rack-safe {arguments}")
+        == refusal("it takes {racks} racks to draw a rack-safe layout")
+    }
+
+    expect run_command("--rack-safe --nodes-per-rack 1")
+      == refusal("it takes 7 nodes to keep a row's or a column's fragments apart")
+  })
+}
+
+test "neither a layout nor rack safety changes which disks fail" with scenarios {
+  with_tool(() => {
+    write_file("layout.txt", safe_grid)
+    for seed in 1..4 {
+      failed = run_command("--seed {seed} --grids 1").stdout.lines()[0]
+      for option in ["--rack-safe --grids 1", "--layout layout.txt"] {
+        expect run_command("--seed {seed} {option}").stdout.lines()[0] == failed
+      }
+    }
+  })
+}

@@ -1,0 +1,69 @@
+// Draws a layout that survives the loss of any one rack.
+//
+// As in layout.scatter, a cell's place on a ring is its row's offset plus its column's. Here each
+// rack has two places that are side by side, so it gets at most two cells of a line. In order of
+// their offsets, the rows make those cells into a staircase, which could only close on itself by
+// passing through every row offset. No row gets the last one, so a staircase always has a free end
+// to be repaired from.
+import random
+import ./cluster { Cluster, NodeId }
+import ./grid { Cell, Shape }
+import ./layout { Draft, Layout, distinct_offsets, rotate }
+
+// There have to be more racks than half the longest line.
+pub fn racks_needed(shape: Shape) -> Size { max(shape.rows, shape.columns) / 2 + 1 }
+
+data Ring { size: Size, row_offsets: List<Size>, column_offsets: List<Size> }
+
+fn Ring.place(self, cell: Cell) -> Size {
+  rotate(@row_offsets[cell.row], @column_offsets[cell.column], @size)
+}
+
+fn Ring.rack(self, cell: Cell) -> Size { @place(cell) / 2 }
+
+// How far along its rack's staircase the cell is. Its neighbors there are one step from it.
+fn Ring.step(self, cell: Cell) -> Int { 2 * @row_offsets[cell.row] - @place(cell) % 2 }
+
+pub fn draw(grid: Size, shape: Shape, cluster: Cluster, edit rng: random.Rng) -> Layout {
+  require cluster.racks >= racks_needed(shape)
+  claim result.grid == grid and result.shape == shape
+  claim every cell: Cell { not result.lacks(cell) }
+
+  // A rack of one node never has two fragments of a line, so any layout is safe.
+  if cluster.nodes_per_rack == 1 { return layout.scatter(grid, shape, cluster, edit rng) }
+
+  size = 2 * cluster.racks
+  ring = Ring {
+    size,
+    row_offsets: distinct_offsets(shape.rows, size - 1, edit rng),
+    column_offsets: distinct_offsets(shape.columns, size, edit rng),
+  }
+
+  slots = deal(ring, shape, cluster.nodes_per_rack, edit rng)
+  var draft = Draft.new()
+  for row in 0..shape.rows {
+    nodes = List.filled_by(shape.columns, column => {
+      NodeId { rack: ring.rack(Cell { grid, row, column }), slot: slots[row][column] }
+    })
+
+    draft.add_row(nodes) catch _ {
+      panic("neighbors in a staircase are dealt to different nodes")
+    }
+  }
+
+  draft.finish(grid)
+}
+
+// Deals each staircase to its rack's nodes in turn, starting from any of them. That keeps their
+// shares even, and neighbors apart. Returns each cell's slot, by row and column.
+fn deal(ring: Ring, shape: Shape, nodes_per_rack: Size, edit rng: random.Rng) -> List<List<Size>> {
+  var slots = List.filled(shape.rows, List.filled(shape.columns, Size(0)))
+  var next_slots = Map<Size, Size>()
+  for cell in shape.cells(0).sorted_by(cell => ring.step(cell)) {
+    edit next = next_slots.get_or_insert_by(ring.rack(cell), () => Size(rng.below(nodes_per_rack)))
+    slots[cell.row][cell.column] = next
+    next = (next + 1) % nodes_per_rack
+  }
+
+  slots
+}
