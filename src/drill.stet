@@ -12,6 +12,7 @@ import ./network { Faults, Network, Traffic }
 import ./node { Node }
 import ./placement { Placement }
 import ./planner { Planner, Repair, enough_nodes_leave_no_repair }
+import ./risks { Risks }
 import ./safe_layout
 import ./safety { Safety }
 import ./simulation { Simulation, is_on_disk }
@@ -215,7 +216,13 @@ fn Drill.plan(self) -> Plan {
     invariant plan.explains_losses()
     invariant if working.size >= @shape.span() { plan.losses.all(left => left.unplaced.is_empty()) }
 
-    plan.add_grid(@first_layout(grid, edit rng), @failed, proof_only(working), edit planner)
+    plan.add_grid(
+      @first_layout(grid, edit rng),
+      @failed,
+      @rack_safe,
+      proof_only(working),
+      edit planner,
+    )
   }
 
   plan
@@ -235,6 +242,7 @@ fn Plan.add_grid(
   edit self,
   take homes: Layout,
   failed: Set<NodeId>,
+  rack_safe: Bool,
   working: ProofOnly<List<NodeId>>,
   edit planner: Planner,
 ) {
@@ -260,11 +268,12 @@ fn Plan.add_grid(
 
   @first = proof_only(@first.with_grid(homes))
   @safety_before.push(safety.assess(homes))
+  risks: Risks? = if rack_safe { Risks.new(homes, failed) } else { none }
   homes.lose(failed)
   spec damaged = homes
   hand_out(edit @holdings, homes)
   @lost.append(homes.lost())
-  @repairs.append(planner.plan(edit homes))
+  @repairs.append(planner.plan(edit homes, risks))
   proof enough_nodes_leave_no_repair(planner, homes, working)
   if losses.diagnose(homes) is some(left) { @losses.push(left) }
   @layouts.push(copy homes)

@@ -42,6 +42,14 @@ pub fn earliest_rounds(lost: [Cell]) -> Map<Cell, Size> {
 
 pub fn all_come_back(lost: [Cell]) -> Bool { earliest_rounds(lost).size == lost.size }
 
+// A slow model of the preference for a rack, given where the other fragments are. Lower is better.
+pub fn risk_of(rack: Size, target: Cell, first: Layout, now: Layout) -> Int {
+  in_rack = now.shape.cells(now.grid).filter(each => now.home(each)?.rack == rack)
+  is_safe = all_come_back(in_rack + [target])
+  is_former = first.home(target)?.rack == rack
+  (if is_safe { 0 } else { 2 }) + (if is_former { 0 } else { 1 })
+}
+
 // A slow model of one grid's safety, which tries losing each rack in turn.
 pub fn judge(cells: [Cell], racks: Size, home: fn(Cell) -> NodeId?) -> Safety {
   if not all_come_back(cells.filter(each => home(each) is none)) { return :unrecoverable }

@@ -254,3 +254,72 @@ test "neither a layout nor rack safety changes which disks fail" with scenarios 
     }
   })
 }
+
+test "a fragment returns to its rack if that's safe, or else goes to one that is" with scenarios {
+  stdout = """
+    grid 0 stage 1: (0,0) to r0n1 by row from r1n0 r1n1
+    grid 1 stage 1: (0,0) to r2n0 by row from r0n1 r1n0
+
+    Failed disks     r0n0
+    Lost             2 fragments, 200 bytes
+    Restored         2 fragments, 200 bytes
+    Chained repairs  none
+    Unrecoverable    0 fragments, 0 bytes in 0 grids
+    Rack-safe grids  1 before, 2 after
+    Worst rack       none
+
+    Within racks       100 bytes
+    Between racks      300 bytes
+      as planned       300 bytes
+      if not combined  400 bytes
+    Busiest link       r0, 200 bytes
+    Messages           12 sent, 0 lost, 0 duplicated, 0 late
+
+    """
+  with_tool(() => {
+    arguments = "--nodes-per-rack 3 --fail r0n0 --rack-safe --plan"
+    expect run_layout("{safe_grid}\n{exposed_grid}", arguments) == CommandResult { stdout }
+  })
+}
+
+test "the homes that are already planned count toward a rack's safety" with scenarios {
+  text = """
+    r0n0 r0n1 r1n0
+    r2n0 r0n0 r0n1
+    r1n0 r2n1 r0n0
+
+    r0n0 r0n1 r1n0
+    r0n1 r0n0 r2n0
+    r1n0 r2n0 r2n1
+
+    """
+  stdout = """
+    grid 0 stage 1: (0,0) to r1n1 by column from r2n0 r1n0
+    grid 0 stage 1: (2,2) to r2n0 by row from r1n0 r2n1
+    grid 0 stage 2: (0,1) to r1n2 by row from r1n1 r1n0
+    grid 0 stage 2: (1,2) to r2n1 by column from r1n0 r2n0
+    grid 0 stage 3: (1,1) to r1n0 by row from r2n0 r2n1
+
+    Failed disks     r0n0 r0n1 r0n2
+    Lost             9 fragments, 900 bytes
+    Restored         5 fragments, 500 bytes
+    Chained repairs  3, in chains of up to 3
+    Unrecoverable    4 fragments, 400 bytes in 1 grid
+    Rack-safe grids  1 before, 1 after
+    Worst rack       none
+
+    Within racks       600 bytes
+    Between racks      400 bytes
+      as planned       400 bytes
+      if not combined  500 bytes
+    Busiest link       r1, 400 bytes
+    Messages           30 sent, 0 lost, 0 duplicated, 0 late
+
+    grid 1 is unrecoverable: (0,0) (0,1) (1,0) (1,1)
+
+    """
+  with_tool(() => {
+    expect run_layout(text, "--nodes-per-rack 3 --fail r0 --rack-safe --plan")
+      == CommandResult { exit_code: 1, stdout }
+  })
+}

@@ -5,6 +5,7 @@ import ./cluster { NodeId }
 import ./grid { Axis, Cell }
 import ./layout { Layout }
 import ./reservations
+import ./risks { Rank, Risk, Risks }
 
 // One input of a repair: a member of the line, and the node that holds it.
 pub data Source { position: Size, node: NodeId }
@@ -46,10 +47,10 @@ pub type Planner {
 // A line whose other members all have homes.
 data Route { axis: Axis, sources: List<Source> }
 
-// Whether the home is reserved for another fragment, the pieces that cross between racks, the load
-// on the home's link, and the load on the home. Lower is better, and the first part that differs
-// decides.
-type Cost = (Bool, Int, Int, Int)
+// Whether the home is reserved for another fragment, the risk in its rack, the pieces that cross
+// between racks, the load on the home's link, and the load on the home. Lower is better, and the
+// first part that differs decides.
+type Cost = (Bool, Rank, Int, Int, Int)
 
 pub fn Planner.new(working: [NodeId]) -> Planner {
   claim every node: NodeId { result.can_use(node) == working.has(node) }
@@ -85,8 +86,8 @@ pub spec fn Planner.has_no_home_for(self, cell: Cell, layout: Layout) -> Bool {
 }
 
 // Plans every repair that it can in one grid, and records the new homes in the layout. Each repair
-// is listed after those that it needs.
-pub fn Planner.plan(edit self, edit layout: Layout) -> List<Repair> {
+// is listed after those that it needs. Given the grid's risks, it chooses homes for safety.
+pub fn Planner.plan(edit self, edit layout: Layout, take risks: Risks? = none) -> List<Repair> {
   // The layout ends up with the survivors and the new homes, so its rule covers them all together.
   claim layout.extends(old layout)
   claim every repair in result { repair.follows(layout) and @can_use(repair.home) }
@@ -104,7 +105,7 @@ pub fn Planner.plan(edit self, edit layout: Layout) -> List<Repair> {
     invariant every repair in repairs { repair.follows(layout) and @can_use(repair.home) }
     invariant fills_gaps(repairs, old layout, layout)
 
-    planned = @plan_stage(edit layout, reserved, stage)
+    planned = @plan_stage(edit layout, reserved, edit risks, stage)
     if planned.is_empty() { return repairs }
     repairs.append(planned)
     stage += 1
@@ -115,6 +116,7 @@ fn Planner.plan_stage(
   edit self,
   edit layout: Layout,
   reserved: Map<Cell, NodeId>,
+  edit risks: Risks?,
   stage: Size,
 ) -> List<Repair> {
   claim layout.extends(old layout)
@@ -151,9 +153,11 @@ fn Planner.plan_stage(
     if layout.home(target) is not none { continue }
     routes = Axis.all.filter_map(axis => route_to(before, target, axis))
     if routes.is_empty() { continue }
+    risk = if edit risks is some(known) { known.of(target) } else { Risk {} }
     needed = needed_by_neighbors(layout, target, reserved)
-    repair = @cheapest_repair(layout, target, routes, needed, stage) else continue
+    repair = @cheapest_repair(layout, target, routes, needed, risk, stage) else continue
     layout.place(target, repair.home)
+    if edit risks is some(known) { known.add(target, repair.home.rack) }
     @add_load(repair)
     repairs.push(repair)
   }
@@ -183,6 +187,7 @@ fn Planner.cheapest_repair(
   target: Cell,
   routes: [Route],
   needed: Set<NodeId>,
+  risk: Risk,
   stage: Size,
 ) -> Repair? {
   proved require layout.lacks(target) and not routes.is_empty()
@@ -208,17 +213,18 @@ fn Planner.cheapest_repair(
         }
       }
 
+      rank = risk.rank(rack)
       crossings = source_racks.size - if source_racks.has(rack) { 1 } else { 0 }
       link_load = @link_load.get(rack) else 0
 
       // Even an unused node in this rack wouldn't win, so there's no need to look at any.
-      if lowest is some(to_beat) and (false, crossings, link_load, 0) >= to_beat { continue }
+      if lowest is some(to_beat) and (false, rank, crossings, link_load, 0) >= to_beat { continue }
       spec had_none = best is none
       for at, home in nodes {
         invariant if best is none { had_none }
         invariant if best is none { nodes[..at].all(node => layout.rules_out(target, node)) }
 
-        cost = (needed.has(home), crossings, link_load, @node_load.get(home) else 0)
+        cost = (needed.has(home), rank, crossings, link_load, @node_load.get(home) else 0)
         if lowest is some(to_beat) and cost >= to_beat { continue }
         if ruled_out.has(home) { continue }
         best = Repair { target, axis: route.axis, sources: route.sources, home, stage }

@@ -1,6 +1,6 @@
 import random
 import ./cluster { Cluster }
-import ./fixtures { cell, drawn, node }
+import ./fixtures { cell, drawn, node, risk_of }
 import ./grid { Shape }
 
 // Plans a drawing's repairs, on three racks of five nodes unless others are given.
@@ -97,5 +97,40 @@ test "no other line or home would send less between racks" (racks: Racks, seed: 
 
     expect costs.min() == repair.remote_racks().size
     placed[repair.target] = (repair.home, repair.stage)
+  }
+}
+
+// The same, for homes that are chosen for safety. The layouts run from safe to hopeless.
+test "a home is in a safe rack first, its former rack next, and only then the cheapest" (
+  racks: Racks,
+  seed: u16,
+) {
+  var rng = random.new(seed)
+  cluster = Cluster { racks, nodes_per_rack: 18.ceil_div(racks) }
+  first = layout.scatter(0, Shape { rows: 5, columns: 7 }, cluster, edit rng)
+  failed = Set.of(rng.sample(cluster.nodes(), 5))
+  working = cluster.nodes().filter(id => not failed.has(id))
+  var now = copy first
+  now.lose(failed)
+
+  var planned = copy now, planner = Planner.new(working), stages = Map<Cell, Size>()
+  for repair in planner.plan(edit planned, Risks.new(first, failed)) {
+    target = repair.target
+    others = now.shape.cells(0).filter(each => each != target)
+    row = others.filter(each => each.row == target.row)
+    column = others.filter(each => each.column == target.column)
+    var costs = List<(Int, Int)>()
+    for line in [row, column] {
+      sources = line.filter_map(each => now.home(each)?.rack)
+      if sources.size < line.size or line.any(each => stages.get(each) == repair.stage) { continue }
+      for home in working.filter(id => (row + column).all(each => now.home(each) != id)) {
+        costs.push((risk_of(home.rack, target, first, now), Set.of(sources + [home.rack]).size - 1))
+      }
+    }
+
+    risk = risk_of(repair.home.rack, target, first, now)
+    expect costs.min() == (risk, repair.remote_racks().size)
+    now.place(target, repair.home)
+    stages[target] = repair.stage
   }
 }
