@@ -203,3 +203,40 @@ test "on the default grid, a faulty network restores just what the model says ca
   expect outcome.losses.flat_map(each => each.unrecoverable) == stuck
   expect outcome.is_complete() == stuck.is_empty()
 }
+
+type LongSide = Int where 2 <= it <= 9
+
+// With the fewest racks, three nodes in each are so few that homes have to be reserved.
+test "a drawn grid is rack-safe again once it's restored, if every rack has three working nodes" (
+  rows: LongSide,
+  columns: LongSide,
+  seed: u16,
+) {
+  var rng = random.new(seed)
+  shape = Shape { rows, columns }
+  for nodes_per_rack in 4..=6 {
+    cluster = Cluster { racks: max(rows, columns) / 2 + rng.between(1, 2), nodes_per_rack }
+    racks = cluster.nodes().group_by(id => id.rack).values()
+    failed = Set.of(racks.flat_map(nodes => rng.sample(nodes, nodes_per_rack - 3)))
+    outcome = Drill { ..default_drill(), cluster, shape, failed, seed, rack_safe: true }.run()
+    expect outcome.safety_before.all(safety => safety is :rack_safe)
+    expect outcome.losses.all(left => left.unplaced.is_empty()) and outcome.unfinished.is_empty()
+    for grid, safety in outcome.safety_after {
+      is_whole = outcome.losses.all(left => left.grid != grid)
+      expect safety == if is_whole { :rack_safe } else { :unrecoverable }
+    }
+  }
+}
+
+test "that's so where the homes that were reserved at first would push a fragment off its rack" {
+  outcome = Drill {
+    ..default_drill(),
+    cluster: Cluster { racks: 4, nodes_per_rack: 4 },
+    failed: Set.of(List.filled_by(4, rack => node(rack, 0))),
+    seed: each(80, 124, 131, 137),
+    rack_safe: true,
+  }.run()
+
+  expect outcome.safety_after.has(:rack_safe)
+  expect outcome.safety_after.all(safety => safety is not :exposed(_))
+}

@@ -1,8 +1,9 @@
 import random
 import ./cluster { Cluster, NodeId }
-import ./fixtures { cell, drawn, earliest_rounds, node }
+import ./fixtures { cell, drawn, earliest_rounds, node, risk_of }
 import ./grid { Shape }
 import ./planner { Planner }
+import ./risks { Risks }
 
 fn losses_after_planning(take layout: Layout, working: [NodeId]) -> Losses? {
   var planner = Planner.new(working)
@@ -143,9 +144,9 @@ fn can_house(cells: [Cell], layout: Layout, working: [NodeId]) -> Bool {
 
 // Any fragment that could be repaired next must be one that doesn't fit, however the repaired ones
 // are moved around. It follows that a grid is restored whenever there's any way to restore it.
-fn expect_no_needless_shortage(damaged: Layout, working: [NodeId]) {
+fn expect_no_needless_shortage(damaged: Layout, working: [NodeId], risks: Risks? = none) {
   var planned = copy damaged, planner = Planner.new(working)
-  repaired = planner.plan(edit planned).map(repair => repair.target)
+  repaired = planner.plan(edit planned, risks).map(repair => repair.target)
   for left, round in earliest_rounds(planned.lost()) {
     if round == 1 { expect not can_house(repaired + [left], damaged, working) }
   }
@@ -186,5 +187,62 @@ test "that's so for any damage, and any few working nodes" (
     }
 
     expect_no_needless_shortage(damaged, rng.sample(cluster.nodes(), rng.between(2, 5)))
+  }
+}
+
+// Safety changes neither which repairs there are nor their stages, and each home is the safest of
+// those that would leave room for the repairs after it.
+fn expect_safety_to_come_second(first: Layout, failed: Set<NodeId>, working: [NodeId]) {
+  var now = copy first
+  now.lose(failed)
+  expect_no_needless_shortage(now, working, Risks.new(first, failed))
+
+  var planner = Planner.new(working), cheaply = copy now, safely = copy now
+  usual = planner.plan(edit cheaply)
+  repairs = planner.plan(edit safely, Risks.new(first, failed))
+  expect repairs.map(each => (each.target, each.stage))
+    == usual.map(each => (each.target, each.stage))
+
+  for turn, repair in repairs {
+    later = repairs[turn + 1..].map(each => each.target)
+    risk = risk_of(repair.home.rack, repair.target, first, now)
+    for home in working.filter(id => not now.ruled_out(repair.target).has(id)) {
+      if risk_of(home.rack, repair.target, first, now) >= risk { continue }
+      var safer = copy now
+      safer.place(repair.target, home)
+      expect not can_house(later, safer, working)
+    }
+
+    now.place(repair.target, repair.home)
+  }
+}
+
+test "in a small cluster, a safer home is passed over only if it would cost a repair" (
+  rows: SmallSide,
+  columns: SmallSide,
+  seed: u16,
+) {
+  var rng = random.new(seed)
+  for _ in 0..40 {
+    racks = rng.between(2, 4)
+    cluster = Cluster { racks, nodes_per_rack: max(rows, columns).ceil_div(racks) + rng.below(2) }
+    failed = Set.of(rng.sample(cluster.nodes(), rng.between(1, 3)))
+    first = layout.scatter(0, Shape { rows, columns }, cluster, edit rng)
+    expect_safety_to_come_second(first, failed, cluster.nodes().filter(id => not failed.has(id)))
+  }
+}
+
+test "that's so when many fragments of a line compete for a few nodes" (
+  rows: SmallSide,
+  columns: SmallSide,
+  seed: u16,
+) {
+  var rng = random.new(seed)
+  cluster = Cluster { racks: 3, nodes_per_rack: rows + columns }
+  for _ in 0..40 {
+    first = layout.scatter(0, Shape { rows, columns }, cluster, edit rng)
+    failed = Set.of(rng.sample(cluster.nodes(), rng.between(rows, rows + columns)))
+    working = cluster.nodes().filter(id => not failed.has(id))
+    expect_safety_to_come_second(first, failed, rng.sample(working, rng.between(2, 5)))
   }
 }

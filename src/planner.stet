@@ -98,14 +98,14 @@ pub fn Planner.plan(edit self, edit layout: Layout, take risks: Risks? = none) -
 
   claim identical(@working, old @working)
 
-  reserved = reservations.reserve(layout, @nodes)
+  var reserved = reservations.reserve(layout, @nodes)
   var repairs = List<Repair>(), stage = 1
   loop {
     invariant layout.extends(old layout) and identical(@working, old @working)
     invariant every repair in repairs { repair.follows(layout) and @can_use(repair.home) }
     invariant fills_gaps(repairs, old layout, layout)
 
-    planned = @plan_stage(edit layout, reserved, edit risks, stage)
+    planned = @plan_stage(edit layout, edit reserved, edit risks, stage)
     if planned.is_empty() { return repairs }
     repairs.append(planned)
     stage += 1
@@ -115,7 +115,7 @@ pub fn Planner.plan(edit self, edit layout: Layout, take risks: Risks? = none) -
 fn Planner.plan_stage(
   edit self,
   edit layout: Layout,
-  reserved: Map<Cell, NodeId>,
+  edit reserved: Map<Cell, NodeId>,
   edit risks: Risks?,
   stage: Size,
 ) -> List<Repair> {
@@ -153,8 +153,13 @@ fn Planner.plan_stage(
     if layout.home(target) is not none { continue }
     routes = Axis.all.filter_map(axis => route_to(before, target, axis))
     if routes.is_empty() { continue }
-    risk = if edit risks is some(known) { known.of(target) } else { Risk {} }
-    needed = needed_by_neighbors(layout, target, reserved)
+    var risk = Risk {}
+    if edit risks is some(known) {
+      risk = known.of(target)
+      reservations.make_way(edit reserved, layout, target, @nodes, risk)
+    }
+
+    needed = reservations.needed_by_neighbors(layout, target, reserved)
     repair = @cheapest_repair(layout, target, routes, needed, risk, stage) else continue
     layout.place(target, repair.home)
     if edit risks is some(known) { known.add(target, repair.home.rack) }
@@ -234,15 +239,6 @@ fn Planner.cheapest_repair(
   }
 
   best
-}
-
-// Returns the homes that are reserved for the fragments still lost from the target's row and
-// column.
-fn needed_by_neighbors(layout: Layout, target: Cell, reserved: Map<Cell, NodeId>) -> Set<NodeId> {
-  Set.of(reserved.filter_map((cell, home) => {
-    is_neighbor = cell != target and (cell.row == target.row or cell.column == target.column)
-    if is_neighbor and layout.home(cell) is none { home } else { none }
-  }))
 }
 
 fn Planner.add_load(edit self, repair: Repair) {

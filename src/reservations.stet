@@ -8,6 +8,7 @@ import ./cluster { NodeId }
 import ./grid { Axis, Cell, Line, Shape }
 import ./layout { Layout }
 import ./matching { Matching }
+import ./risks { Risk }
 
 // A fragment, the line in which it's the last one lost, and the other line that it's in.
 data Turn { cell: Cell, completes: Line, crosses: Line }
@@ -19,14 +20,8 @@ pub fn reserve(layout: Layout, working: [NodeId]) -> Map<Cell, NodeId> {
   if working.size >= layout.shape.rows + layout.shape.columns - 1 { return Map() }
 
   var lines = Map<Line, Matching>()
-  turns = fit_in(layout, working, edit lines)
-
-  var homes = Map<Cell, NodeId>()
-  for turn in turns.reversed() {
-    home = lines[turn.crosses].home(turn.cell) else panic("a fragment that fits has a node")
-    if not lines[turn.completes].add(turn.cell, [home]) { panic("its line can spare that node") }
-    homes[turn.cell] = home
-  }
+  turns = fit_in(layout, layout.lost(), working, edit lines)
+  homes = settle(turns, edit lines)
 
   // A fragment with more options than rivals is sure of a home, so it needn't hold one back.
   homes.filter((cell, _) => {
@@ -35,13 +30,65 @@ pub fn reserve(layout: Layout, working: [NodeId]) -> Map<Cell, NodeId> {
   })
 }
 
+// Returns the homes that are reserved for the fragments still lost from the target's row and
+// column.
+pub fn needed_by_neighbors(
+  layout: Layout,
+  target: Cell,
+  reserved: Map<Cell, NodeId>,
+) -> Set<NodeId> {
+  Set.of(reserved.filter_map((cell, home) => {
+    is_neighbor = cell != target and (cell.row == target.row or cell.column == target.column)
+    if is_neighbor and layout.home(cell) is none { home } else { none }
+  }))
+}
+
+// Moves the reservations around, so that the target's neighbors leave it the safest home that they
+// can do without. Every fragment that had a reservation still has one.
+pub fn make_way(
+  edit reserved: Map<Cell, NodeId>,
+  layout: Layout,
+  target: Cell,
+  working: [NodeId],
+  risk: Risk,
+) {
+  needed = needed_by_neighbors(layout, target, reserved)
+  if needed.is_empty() { return }
+  allowed = options(layout, target, working)
+  safest = allowed.min_by(node => (risk.rank(node.rack), needed.has(node))) else return
+  if not needed.has(safest) { return }
+
+  // With the target at the top of the tree, its two lines know just which nodes they can spare.
+  waiting = reserved.keys().filter(cell => cell != target and layout.home(cell) is none)
+  var lines = Map<Line, Matching>()
+  turns = fit_in(layout, waiting + [target], working, edit lines, held_back: target)
+  if turns.size != waiting.size { panic("the fragments that had reservations still fit") }
+
+  own_lines =
+    Axis.all.map(axis => layout.shape.line_through(target, axis)).filter(line => lines.has(line))
+  spare = allowed.filter(node => own_lines.all(line => lines[line].can_spare(node)))
+  home = spare.min_by(node => risk.rank(node.rack)) else panic("the target had a home of its own")
+  for line in own_lines {
+    if not lines[line].add(target, [home]) { panic("its line can spare that node") }
+  }
+
+  reserved = settle(turns, edit lines)
+}
+
 // Returns the turns of the fragments that fit, and adds each to the line that it crosses. They come
 // in the planner's order, so that one that's passed over here finds every home taken there.
-fn fit_in(layout: Layout, working: [NodeId], edit lines: Map<Line, Matching>) -> List<Turn> {
-  var turns = List<Turn>(), left = layout.lost()
+fn fit_in(
+  layout: Layout,
+  take lost: List<Cell>,
+  working: [NodeId],
+  edit lines: Map<Line, Matching>,
+  held_back: Cell? = none,  // This one never gets a turn, so the others have to work toward it.
+) -> List<Turn> {
+  var turns = List<Turn>(), left = lost
   loop {
     var fitted = Set<Cell>()
     for turn in next_stage(layout.shape, left) {
+      if turn.cell == held_back { continue }
       edit before = lines.get_or_insert(turn.completes, Matching.new())
       usable = options(layout, turn.cell, working).filter(node => before.can_spare(node))
       if lines.get_or_insert(turn.crosses, Matching.new()).add(turn.cell, usable) {
@@ -53,6 +100,18 @@ fn fit_in(layout: Layout, working: [NodeId], edit lines: Map<Line, Matching>) ->
     if fitted.is_empty() { return turns }
     left.retain(cell => not fitted.has(cell))
   }
+}
+
+// Comes back down the tree, and returns each fragment's home.
+fn settle(turns: [Turn], edit lines: Map<Line, Matching>) -> Map<Cell, NodeId> {
+  var homes = Map<Cell, NodeId>()
+  for turn in turns.reversed() {
+    home = lines[turn.crosses].home(turn.cell) else panic("a fragment that fits has a node")
+    if not lines[turn.completes].add(turn.cell, [home]) { panic("its line can spare that node") }
+    homes[turn.cell] = home
+  }
+
+  homes
 }
 
 // Returns a turn for each of these fragments that's alone in its row or its column.
