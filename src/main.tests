@@ -323,3 +323,65 @@ test "the homes that are already planned count toward a rack's safety" with scen
       == CommandResult { exit_code: 1, stdout }
   })
 }
+
+test "a layout can be checked without failing anything, and exposure isn't an error"
+    with scenarios {
+  text = "\n  r2n0\tr2n1   r0n0 r0n1 \nr0n0 r2n0 r2n1 r1n0\nr2n1 r1n0 r2n0 r0n0\n\n\n"
+    + "r0n0 r0n1 r1n0 r1n1\nr1n0 r1n1 r2n0 r2n1\nr2n0 r2n1 r0n0 r0n1\n\n"
+    + "r0n0 r0n1 r1n0 r1n1\nr0n1 r0n0 r1n1 r1n0\nr2n0 r2n1 r0n0 r0n1"
+  stdout = """
+    Failed disks     none
+    Lost             0 fragments, 0 bytes
+    Restored         0 fragments, 0 bytes
+    Chained repairs  none
+    Unrecoverable    0 fragments, 0 bytes in 0 grids
+    Rack-safe grids  1 before, 1 after
+    Worst rack       r0, 1 grid
+
+    Within racks       0 bytes
+    Between racks      0 bytes
+      as planned       0 bytes
+      if not combined  0 bytes
+    Busiest link       none
+    Messages           0 sent, 0 lost, 0 duplicated, 0 late
+
+    grid 0 is exposed to: r2
+    grid 2 is exposed to: r0 r1
+
+    """
+  with_tool(() => {
+    expect run_layout(text, "--nodes-per-rack 2 --fail-random 0 --rack-safe")
+      == CommandResult { stdout }
+  })
+}
+
+test "a repair that was only planned doesn't make its grid safe" with scenarios {
+  stdout = """
+    grid 0 stage 1: (0,0) to r0n1 by row from r1n0 r1n1 (unfinished)
+
+    Failed disks     r0n0
+    Lost             1 fragment, 100 bytes
+    Restored         0 fragments, 0 bytes
+    Chained repairs  none
+    Unrecoverable    0 fragments, 0 bytes in 0 grids
+    Out of time      1 fragment, 100 bytes
+    Rack-safe grids  1 before, 0 after
+    Worst rack       r1, 1 grid
+
+    Within racks       0 bytes
+    Between racks      0 bytes
+      as planned       100 bytes
+      if not combined  200 bytes
+    Busiest link       none
+    Messages           0 sent, 0 lost, 0 duplicated, 0 late
+
+    grid 0 is exposed to: r1
+
+    """
+  with_tool(() => {
+    expect run_layout(
+      safe_grid,
+      "--nodes-per-rack 3 --fail r0n0 --rack-safe --plan --time-limit 0ms",
+    ) == CommandResult { exit_code: 1, stdout }
+  })
+}

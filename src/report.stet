@@ -21,10 +21,11 @@ pub fn repairs(outcome: Outcome) -> Text {
 }
 
 pub fn summary(drill: Drill, outcome: Outcome) -> Text {
+  exposures = if drill.rack_safe { list_exposed(outcome.safety_after) } else { "" }
   sections = [
     unicode.format_table(results(drill, outcome), []),
     unicode.format_table(traffic(drill, outcome), []),
-    outcome.losses.map(each => explain(each)).join(""),
+    outcome.losses.map(each => explain(each)).join("") + exposures,
   ]
   sections.filter(section => not section.is_empty()).join("\n")
 }
@@ -94,6 +95,17 @@ fn explain(losses: Losses) -> Text {
 
   if not losses.unplaced.is_empty() {
     text.add("grid {losses.grid} is short of homes: {cell_list(losses.unplaced)}\n")
+  }
+
+  text
+}
+
+fn list_exposed(grids: [Safety]) -> Text {
+  var text = ""
+  for grid, each in grids {
+    if each is :exposed(racks) {
+      text.add("grid {grid} is exposed to: {racks.map(rack => "r{rack}").join(" ")}\n")
+    }
   }
 
   text

@@ -102,3 +102,9 @@ test "the worst rack has the most grids exposed to it, and is the lowest on a ti
   expect worst_rack([:exposed([10]), :exposed([9])]) == "r9, 1 grid"
   expect worst_rack([:exposed([0, 3]), :exposed([3])]) == "r3, 2 grids"
 }
+
+test "a rack-safe drill lists the exposed grids, after the other lines about grids" {
+  exposed = "grid 1 is exposed to: r2\ngrid 2 is exposed to: r0 r1\ngrid 7 is exposed to: r1 r2\n"
+  expect summary(Drill { ..example_drill(), rack_safe: true }, mixed_outcome())
+    == summary(example_drill(), mixed_outcome()) + exposed
+}
