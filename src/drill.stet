@@ -32,7 +32,7 @@ pub data Drill {
 }
   where if given is some(layouts) {
     layouts.size == grid_count and every grid, each in layouts {
-      each.grid == grid and each.shape == shape and each.lost().is_empty()
+      each.grid == grid and each.shape == shape and each.is_whole()
     }
   }
 

@@ -82,6 +82,11 @@ pub fn diagnose(planned: Layout) -> Losses? {
 
 // Whether some order of repairs would bring back all of these cells of one grid.
 pub fn can_rebuild(lost: [Cell], shape: Shape) -> Bool {
+  proved require lost.all_distinct(cell => cell)
+  proved require every a in lost {
+    every b in lost { a.grid == b.grid }
+  }
+
   // It takes four to block each other.
   lost.size < 4 or beyond_parity(lost, shape).is_empty()
 }
@@ -127,6 +132,9 @@ fn beyond_parity(lost: [Cell], shape: Shape) -> List<Cell> {
 
 // Counts the cells in each of that many rows, or columns.
 fn tally(cells: [Cell], lines: Size, line_of: fn(Cell) -> Size) -> List<Int> {
+  claim result.size == lines
+  claim every line in 0..lines { result[line] == cells.count(cell => line_of(cell) == line) }
+
   var counts = List.filled(lines, 0)
   for cell in cells { counts[line_of(cell)] += 1 }
   counts
