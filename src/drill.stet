@@ -49,7 +49,8 @@ pub data Outcome {
   // What really happened, for the claims to hold the rest up to.
   first: ProofOnly<Placement> = proof_only(Placement { layouts: [] }),  // Before the failures.
   lost: ProofOnly<List<Cell>> = proof_only([]),
-  nodes: ProofOnly<Map<NodeId, Node>> = proof_only(Map()),  // As they were at the end.
+  nodes: ProofOnly<Map<NodeId, Node>> = proof_only(Map()),             // As they were at the end.
+  last: ProofOnly<Placement> = proof_only(Placement { layouts: [] }),  // What those nodes have.
 }
 
 pub fn Outcome.is_complete(self) -> Bool { @restored.size == @lost_count }
@@ -147,6 +148,19 @@ pub fn Drill.run(self) -> Outcome {
     }
   }
 
+  // A layout that's given is the one that the drill starts from.
+  claim if @given is some(layouts) { result.first.layouts == layouts }
+
+  // Each grid's safety is told truly: at first, and by what's really on the disks at the end.
+  claim result.first.covers(@grid_count, @shape) and result.last.covers(@grid_count, @shape)
+  claim result.first.is_judged_by(result.safety_before)
+  claim result.last.is_judged_by(result.safety_after)
+  claim every cell: Cell {
+    every id: NodeId {
+      (result.last.home(cell) == id) == is_on_disk(result.nodes, id, cell)
+    }
+  }
+
   var rng = rng_for(@seed, :contents)
   original = backup.generate(@shape, @fragment_size, @grid_count, edit rng)
   var plan = @plan()
@@ -186,6 +200,7 @@ pub fn Drill.run(self) -> Outcome {
     first: plan.first,
     lost: proof_only(plan.lost),
     nodes: proof_only(ended.nodes),
+    last: proof_only(plan.last()),
   }
 }
 
@@ -196,6 +211,8 @@ fn Drill.plan(self) -> Plan {
   claim result.records_failures(@failed)
   claim result.has_sound_repairs()
   claim result.explains_losses()
+  claim result.first.is_judged_by(result.safety_before)
+  claim if @given is some(layouts) { result.first.layouts == layouts }
   claim if @has_enough_nodes() { result.losses.all(left => left.unplaced.is_empty()) }
 
   working = @cluster.nodes().filter(id => not @failed.has(id))
@@ -214,6 +231,8 @@ fn Drill.plan(self) -> Plan {
     invariant plan.records_failures(@failed)
     invariant plan.has_sound_repairs()
     invariant plan.explains_losses()
+    invariant plan.first.is_judged_by(plan.safety_before)
+    invariant if @given is some(layouts) { plan.first.layouts == layouts[..grid] }
     invariant if working.size >= @shape.span() { plan.losses.all(left => left.unplaced.is_empty()) }
 
     plan.add_grid(
@@ -231,6 +250,7 @@ fn Drill.plan(self) -> Plan {
 fn Drill.first_layout(self, grid: Size, edit rng: random.Rng) -> Layout {
   claim result.grid == grid and result.shape == @shape
   claim every cell: Cell { not result.lacks(cell) }
+  claim if @given is some(layouts) { result == layouts[grid] }
 
   if @given is some(layouts) { return layouts[grid] }
   if @rack_safe { return safe_layout.draw(grid, @shape, @cluster, edit rng) }
@@ -261,6 +281,9 @@ fn Plan.add_grid(
   claim @records_failures(failed)
   claim @has_sound_repairs()
   claim @explains_losses()
+  claim @safety_before.size == (old @safety_before).size + 1
+  claim @safety_before[..@safety_before.size - 1] == old @safety_before
+  claim @safety_before[@safety_before.size - 1].is_true_of(old homes)
   claim if working.size >= old homes.shape.span()
       and (old @losses).all(left => left.unplaced.is_empty()) {
     @losses.all(left => left.unplaced.is_empty())
@@ -333,7 +356,13 @@ fn hand_out(edit holdings: Map<NodeId, List<Cell>>, homes: Layout) {
 
 // Takes back the homes that were planned for fragments that never got there.
 fn forget_unfinished(edit layouts: List<Layout>, unfinished: [Repair]) {
-  for repair in unfinished { layouts[repair.target.grid].forget(repair.target) }
+  claim keeps_all_but(unfinished, old layouts, layouts)
+
+  for done, repair in unfinished {
+    invariant keeps_all_but(unfinished[..done], old layouts, layouts)
+
+    layouts[repair.target.grid].forget(repair.target)
+  }
 }
 
 // Looks at what the nodes really hold, so that a bug can't end in a report that all is well.

@@ -33,6 +33,15 @@ pub spec fn is_beyond_repair(cell: Cell, lost: [Cell]) -> Bool {
   }
 }
 
+// Some order of row and column repairs brings back every one of them.
+pub spec fn is_recoverable(lost: [Cell]) -> Bool {
+  any order: List<Cell> { is_full_repair(order, lost) }
+}
+
+pub spec fn is_full_repair(order: [Cell], lost: [Cell]) -> Bool {
+  is_repair_order(order, lost) and every cell: Cell { order.has(cell) == lost.has(cell) }
+}
+
 // Each of them has another in its row and another in its column, so none can be the first.
 pub spec fn block_each_other(cells: [Cell]) -> Bool {
   every cell in cells { is_blocked_by(cell, cells) }
@@ -87,8 +96,21 @@ pub fn can_rebuild(lost: [Cell], shape: Shape) -> Bool {
     every b in lost { a.grid == b.grid }
   }
 
-  // It takes four to block each other.
-  lost.size < 4 or beyond_parity(lost, shape).is_empty()
+  claim result == is_recoverable(lost)
+
+  prove every stuck: List<Cell> {
+    if block_each_other(stuck) and stuck.all(cell => lost.has(cell)) and lost.size < 4 {
+      stuck.is_empty()
+    }
+  } by {
+    it_takes_four_to_block(stuck, lost)
+  }
+
+  stuck = if lost.size < 4 { List<Cell>() } else { beyond_parity(lost, shape) }
+  proof blocked_cells_stay_lost(stuck, lost)
+  prove if stuck.is_empty() { is_recoverable(lost) } by { unblocked_cells_come_back(lost) }
+  prove if not stuck.is_empty() { is_beyond_repair(stuck[0], lost) }
+  stuck.is_empty()
 }
 
 // Drops each cell that's the only one lost in its row or its column, until there are no more.

@@ -3,6 +3,7 @@ import ./cluster { NodeId }
 import ./grid { Cell, Shape }
 import ./layout { Layout }
 import ./planner { Repair }
+import ./safety { Safety }
 
 pub spec data Placement { layouts: List<Layout> }
 
@@ -25,6 +26,12 @@ pub spec fn Placement.home(self, cell: Cell) -> NodeId? {
 // The repair reads and writes where this says.
 pub spec fn Placement.calls_for(self, repair: Repair) -> Bool {
   repair.target.grid < @layouts.size and repair.follows(@layouts[repair.target.grid])
+}
+
+// There's a verdict for each grid, and it's the right one.
+pub spec fn Placement.is_judged_by(self, verdicts: [Safety]) -> Bool {
+  verdicts.size == @layouts.size
+    and every grid, each in verdicts { each.is_true_of(@layouts[grid]) }
 }
 
 pub spec fn Placement.with_grid(self, layout: Layout) -> Placement {

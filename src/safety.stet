@@ -1,6 +1,9 @@
 // Whether a grid could be rebuilt after the loss of a whole rack.
+part proofs/safety
+
+import ./grid { Cell }
 import ./layout { Layout }
-import ./losses
+import ./losses { is_recoverable }
 
 pub type Safety =
   | rack_safe
@@ -15,16 +18,58 @@ pub fn Safety.threats(self) -> List<Size> {
   }
 }
 
+// The fragment is lost, or it's in this rack.
+pub spec fn is_gone(cell: Cell, layout: Layout, rack: Size?) -> Bool {
+  cell.grid == layout.grid
+    and layout.shape.has(cell)
+    and if layout.homes[cell.row][cell.column] is some(node) { node.rack == rack }
+}
+
+// Some order of repairs would make the grid whole, after the loss of this rack or of none.
+pub spec fn survives(layout: Layout, rack: Size?) -> Bool {
+  any order: List<Cell> { rebuilds(order, layout, rack) }
+}
+
+pub spec fn rebuilds(order: [Cell], layout: Layout, rack: Size?) -> Bool {
+  losses.is_repair_order(order, order)
+    and every cell: Cell { order.has(cell) == is_gone(cell, layout, rack) }
+}
+
+pub spec fn Safety.is_true_of(self, layout: Layout) -> Bool {
+  match self {
+    :rack_safe => survives(layout, none) and every rack: Size { survives(layout, rack) }
+    :exposed(racks) => survives(layout, none)
+      and not racks.is_empty()
+      and racks.all_distinct(rack => rack)
+      and every rack: Size { racks.has(rack) == not survives(layout, rack) }
+    :unrecoverable => not survives(layout, none)
+  }
+}
+
 pub fn assess(layout: Layout) -> Safety {
+  claim result.is_true_of(layout)
+
   lost = layout.lost()
+  proof survives_if_recoverable(layout, none, lost)
   if not losses.can_rebuild(lost, layout.shape) { return :unrecoverable }
 
   var racks = List<Size>()
   by_rack = layout.shape.cells(layout.grid).group_by(cell => layout.home(cell)?.rack)
   for key, cells in by_rack {
-    if key is some(rack) and not losses.can_rebuild(cells + copy lost, layout.shape) {
-      racks.push(rack)
+    invariant racks.all_distinct(rack => rack) and every rack: Size {
+      racks.has(rack) == (by_rack.has(rack) and not _rest.has(rack) and not survives(layout, rack))
     }
+
+    rack = key else continue
+    gone = cells + copy lost
+    proof survives_if_recoverable(layout, rack, gone)
+    if not losses.can_rebuild(gone, layout.shape) { racks.push(rack) }
+  }
+
+  prove every rack: Size {
+    if not by_rack.has(rack) { survives(layout, rack) }
+  } by {
+    survives_if_recoverable(layout, rack, lost)
   }
 
   if racks.is_empty() { :rack_safe } else { :exposed(racks.sorted()) }

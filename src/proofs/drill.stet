@@ -46,3 +46,19 @@ spec fn Plan.explains_losses(self) -> Bool {
       }
     }
 }
+
+// These repairs' fragments have no homes any more, and nothing else has changed.
+spec fn keeps_all_but(repairs: [Repair], before: [Layout], after: [Layout]) -> Bool {
+  after.size == before.size
+    and every grid, each in after {
+      each.grid == before[grid].grid and each.shape == before[grid].shape
+    }
+    and every cell: Cell {
+      Placement { layouts: after }.home(cell)
+        == if repairs.any(repair => repair.target == cell) {
+          none
+        } else {
+          Placement { layouts: before }.home(cell)
+        }
+    }
+}
