@@ -81,6 +81,8 @@ pub spec fn Drill.has_enough_nodes(self) -> Bool {
   @cluster.nodes().filter(id => not @failed.has(id)).size >= @shape.span()
 }
 
+pub spec fn Drill.draws_for_safety(self) -> Bool { @rack_safe and @given is none }
+
 pub fn Drill.run(self) -> Outcome {
   // Every fragment had a home, and those on the failed nodes are the ones that count as lost.
   claim every cell: Cell { (result.first.home(cell) is not none) == @has(cell) }
@@ -151,6 +153,9 @@ pub fn Drill.run(self) -> Outcome {
   // A layout that's given is the one that the drill starts from.
   claim if @given is some(layouts) { result.first.layouts == layouts }
 
+  // Every grid that's drawn for safety survives the loss of any one rack.
+  claim if @draws_for_safety() { result.safety_before.all(each => each is :rack_safe) }
+
   // Each grid's safety is told truly: at first, and by what's really on the disks at the end.
   claim result.first.covers(@grid_count, @shape) and result.last.covers(@grid_count, @shape)
   claim result.first.is_judged_by(result.safety_before)
@@ -211,6 +216,7 @@ fn Drill.plan(self) -> Plan {
   claim result.records_failures(@failed)
   claim result.has_sound_repairs()
   claim result.explains_losses()
+  claim if @draws_for_safety() { result.safety_before.all(each => each is :rack_safe) }
   claim result.first.is_judged_by(result.safety_before)
   claim if @given is some(layouts) { result.first.layouts == layouts }
   claim if @has_enough_nodes() { result.losses.all(left => left.unplaced.is_empty()) }
@@ -231,6 +237,7 @@ fn Drill.plan(self) -> Plan {
     invariant plan.records_failures(@failed)
     invariant plan.has_sound_repairs()
     invariant plan.explains_losses()
+    invariant if @draws_for_safety() { plan.safety_before.all(each => each is :rack_safe) }
     invariant plan.first.is_judged_by(plan.safety_before)
     invariant if @given is some(layouts) { plan.first.layouts == layouts[..grid] }
     invariant if working.size >= @shape.span() { plan.losses.all(left => left.unplaced.is_empty()) }
@@ -251,6 +258,9 @@ fn Drill.first_layout(self, grid: Size, edit rng: random.Rng) -> Layout {
   claim result.grid == grid and result.shape == @shape
   claim every cell: Cell { not result.lacks(cell) }
   claim if @given is some(layouts) { result == layouts[grid] }
+  claim if @draws_for_safety() {
+    every rack: Size { safety.has_no_deadlock_in(result, rack) }
+  }
 
   if @given is some(layouts) { return layouts[grid] }
   if @rack_safe { return safe_layout.draw(grid, @shape, @cluster, edit rng) }
@@ -281,9 +291,7 @@ fn Plan.add_grid(
   claim @records_failures(failed)
   claim @has_sound_repairs()
   claim @explains_losses()
-  claim @safety_before.size == (old @safety_before).size + 1
-  claim @safety_before[..@safety_before.size - 1] == old @safety_before
-  claim @safety_before[@safety_before.size - 1].is_true_of(old homes)
+  claim @safety_before == old @safety_before + [safety.assess(old homes)]
   claim if working.size >= old homes.shape.span()
       and (old @losses).all(left => left.unplaced.is_empty()) {
     @losses.all(left => left.unplaced.is_empty())

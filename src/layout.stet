@@ -89,6 +89,11 @@ pub fn scatter(grid: Size, shape: Shape, cluster: Cluster, edit rng: random.Rng)
   require cluster.size() >= max(shape.rows, shape.columns)
   claim result.grid == grid and result.shape == shape
   claim every cell: Cell { not result.lacks(cell) }
+  claim every cell: Cell {
+    every node: NodeId {
+      if result.holds(cell, node) { node.slot < cluster.nodes_per_rack }
+    }
+  }
 
   count = cluster.size()
   row_offsets = distinct_offsets(shape.rows, count, edit rng)

@@ -97,6 +97,7 @@ pub fn can_rebuild(lost: [Cell], shape: Shape) -> Bool {
   }
 
   claim result == is_recoverable(lost)
+  claim if has_no_deadlock(lost) { result }
 
   prove every stuck: List<Cell> {
     if block_each_other(stuck) and stuck.all(cell => lost.has(cell)) and lost.size < 4 {

@@ -5,10 +5,14 @@
 // their offsets, the rows make those cells into a staircase, which could only close on itself by
 // passing through every row offset. No row gets the last one, so a staircase always has a free end
 // to be repaired from.
+part proofs/safe_layout
+
 import random
 import ./cluster { Cluster, NodeId }
 import ./grid { Cell, Shape }
 import ./layout { Draft, Layout, distinct_offsets, rotate }
+import ./losses
+import ./safety { has_no_deadlock_in }
 
 // There have to be more racks than half the longest line.
 pub fn racks_needed(shape: Shape) -> Size { max(shape.rows, shape.columns) / 2 + 1 }
@@ -28,9 +32,21 @@ pub fn draw(grid: Size, shape: Shape, cluster: Cluster, edit rng: random.Rng) ->
   require cluster.racks >= racks_needed(shape)
   claim result.grid == grid and result.shape == shape
   claim every cell: Cell { not result.lacks(cell) }
+  claim every rack: Size { has_no_deadlock_in(result, rack) }
 
   // A rack of one node never has two fragments of a line, so any layout is safe.
-  if cluster.nodes_per_rack == 1 { return layout.scatter(grid, shape, cluster, edit rng) }
+  if cluster.nodes_per_rack == 1 {
+    scattered = layout.scatter(grid, shape, cluster, edit rng)
+    prove every rack: Size { has_no_deadlock_in(scattered, rack) } by {
+      prove every stuck: List<Cell> {
+        if safety.is_deadlock_in(stuck, scattered, rack) { stuck.is_empty() }
+      } by {
+        lone_nodes_never_block(scattered, stuck, rack)
+      }
+    }
+
+    return scattered
+  }
 
   size = 2 * cluster.racks
   ring = Ring {
@@ -42,6 +58,11 @@ pub fn draw(grid: Size, shape: Shape, cluster: Cluster, edit rng: random.Rng) ->
   slots = deal(ring, shape, cluster.nodes_per_rack, edit rng)
   var draft = Draft.new()
   for row in 0..shape.rows {
+    invariant draft.rows.size == row and every done, nodes in draft.rows {
+      nodes.size == shape.columns
+        and every column, node in nodes { node.rack == ring.rack(Cell { grid, row: done, column }) }
+    }
+
     nodes = List.filled_by(shape.columns, column => {
       NodeId { rack: ring.rack(Cell { grid, row, column }), slot: slots[row][column] }
     })
@@ -51,7 +72,16 @@ pub fn draw(grid: Size, shape: Shape, cluster: Cluster, edit rng: random.Rng) ->
     }
   }
 
-  draft.finish(grid)
+  drawn = draft.finish(grid)
+  prove every rack: Size { has_no_deadlock_in(drawn, rack) } by {
+    prove every stuck: List<Cell> {
+      if safety.is_deadlock_in(stuck, drawn, rack) { stuck.is_empty() }
+    } by {
+      staircase_has_a_free_end(ring, shape, stuck, rack)
+    }
+  }
+
+  drawn
 }
 
 // Deals each staircase to its rack's nodes in turn, starting from any of them. That keeps their

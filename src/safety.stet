@@ -46,11 +46,24 @@ pub spec fn Safety.is_true_of(self, layout: Layout) -> Bool {
   }
 }
 
+pub spec fn is_deadlock_in(stuck: [Cell], layout: Layout, rack: Size) -> Bool {
+  losses.block_each_other(stuck) and stuck.all(cell => is_gone(cell, layout, rack))
+}
+
+// No fragments would block each other if this rack were lost.
+pub spec fn has_no_deadlock_in(layout: Layout, rack: Size) -> Bool {
+  every stuck: List<Cell> {
+    if is_deadlock_in(stuck, layout, rack) { stuck.is_empty() }
+  }
+}
+
 pub fn assess(layout: Layout) -> Safety {
   claim result.is_true_of(layout)
+  claim if every rack: Size { has_no_deadlock_in(layout, rack) } { result is :rack_safe }
 
   lost = layout.lost()
   proof survives_if_recoverable(layout, none, lost)
+  prove if has_no_deadlock_in(layout, 0) { losses.has_no_deadlock(lost) }
   if not losses.can_rebuild(lost, layout.shape) { return :unrecoverable }
 
   var racks = List<Size>()
@@ -60,9 +73,12 @@ pub fn assess(layout: Layout) -> Safety {
       racks.has(rack) == (by_rack.has(rack) and not _rest.has(rack) and not survives(layout, rack))
     }
 
+    invariant if every rack: Size { has_no_deadlock_in(layout, rack) } { racks.is_empty() }
+
     rack = key else continue
     gone = cells + copy lost
     proof survives_if_recoverable(layout, rack, gone)
+    prove if has_no_deadlock_in(layout, rack) { losses.has_no_deadlock(gone) }
     if not losses.can_rebuild(gone, layout.shape) { racks.push(rack) }
   }
 

@@ -37,7 +37,7 @@ proof fn it_takes_four_to_block(stuck: [Cell], lost: [Cell]) {
   pigeonhole([corner, beside, below, across], cell => cell, lost)
 }
 
-spec fn has_no_deadlock(lost: [Cell]) -> Bool {
+pub spec fn has_no_deadlock(lost: [Cell]) -> Bool {
   every stuck: List<Cell> {
     if block_each_other(stuck) and stuck.all(cell => lost.has(cell)) { stuck.is_empty() }
   }

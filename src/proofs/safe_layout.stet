@@ -1,0 +1,48 @@
+part of safe_layout
+
+spec fn Ring.fits(self, shape: Shape) -> Bool {
+  @size % 2 == 0
+    and @row_offsets.size == shape.rows
+    and @column_offsets.size == shape.columns
+    and @row_offsets.all(offset => offset < @size - 1)
+    and @column_offsets.all(offset => offset < @size)
+    and @row_offsets.all_distinct(offset => offset)
+    and @column_offsets.all_distinct(offset => offset)
+}
+
+spec fn Ring.has_deadlock(self, shape: Shape, stuck: [Cell], rack: Size) -> Bool {
+  losses.block_each_other(stuck) and every cell in stuck { shape.has(cell) and @rack(cell) == rack }
+}
+
+proof fn staircase_has_a_free_end(ring: Ring, shape: Shape, stuck: [Cell], rack: Size) {
+  require ring.fits(shape) and ring.has_deadlock(shape, stuck, rack)
+  claim stuck.is_empty()
+
+  if stuck.first() is some(cell) { cannot_descend_forever(ring, shape, stuck, rack, cell) }
+}
+
+// A blocked cell has a blocked neighbor in its row and in its column, and one is a step lower.
+proof fn cannot_descend_forever(ring: Ring, shape: Shape, stuck: [Cell], rack: Size, cell: Cell) {
+  require ring.fits(shape) and ring.has_deadlock(shape, stuck, rack)
+  claim not stuck.has(cell)
+  decreases if stuck.has(cell) { ring.step(cell) + 1 } else { 0 }
+
+  if not stuck.has(cell) { return }
+  beside = stuck.first_where(other => cell.is_in_line_with(other, :row)) else return
+  above = stuck.first_where(other => cell.is_in_line_with(other, :column)) else return
+  prove ring.column_offsets[beside.column] != ring.column_offsets[cell.column]
+  prove ring.row_offsets[above.row] != ring.row_offsets[cell.row]
+  lower = if ring.place(cell) % 2 == 0 { beside } else { above }
+  prove ring.step(lower) < ring.step(cell)
+  cannot_descend_forever(ring, shape, stuck, rack, lower)
+}
+
+proof fn lone_nodes_never_block(drawn: Layout, stuck: [Cell], rack: Size) {
+  require losses.block_each_other(stuck)
+  require every cell in stuck { drawn.holds(cell, NodeId { rack, slot: 0 }) }
+  claim stuck.is_empty()
+
+  corner = stuck.first() else return
+  beside = stuck.first_where(other => corner.is_in_line_with(other, :row)) else return
+  layout.neighbors_differ(drawn, corner, beside)
+}
