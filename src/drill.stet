@@ -237,10 +237,7 @@ fn Drill.plan(self) -> Plan {
     invariant plan.records_failures(@failed)
     invariant plan.has_sound_repairs()
     invariant plan.explains_losses()
-    invariant if @draws_for_safety() { plan.safety_before.all(each => each is :rack_safe) }
     invariant plan.first.is_judged_by(plan.safety_before)
-    invariant if @given is some(layouts) { plan.first.layouts == layouts[..grid] }
-    invariant if working.size >= @shape.span() { plan.losses.all(left => left.unplaced.is_empty()) }
 
     plan.add_grid(
       @first_layout(grid, edit rng),

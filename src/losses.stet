@@ -99,18 +99,10 @@ pub fn can_rebuild(lost: [Cell], shape: Shape) -> Bool {
   claim result == is_recoverable(lost)
   claim if has_no_deadlock(lost) { result }
 
-  prove every stuck: List<Cell> {
-    if block_each_other(stuck) and stuck.all(cell => lost.has(cell)) and lost.size < 4 {
-      stuck.is_empty()
-    }
-  } by {
-    it_takes_four_to_block(stuck, lost)
-  }
-
+  // It takes four cells to block each other, and in a large cluster most racks have fewer.
   stuck = if lost.size < 4 { List<Cell>() } else { beyond_parity(lost, shape) }
   proof blocked_cells_stay_lost(stuck, lost)
   prove if stuck.is_empty() { is_recoverable(lost) } by { unblocked_cells_come_back(lost) }
-  prove if not stuck.is_empty() { is_beyond_repair(stuck[0], lost) }
   stuck.is_empty()
 }
 

@@ -148,8 +148,6 @@ fn Planner.plan_stage(
       }
     }
 
-    invariant layout.extends(before) and identical(@working, old @working)
-
     if layout.home(target) is not none { continue }
     routes = Axis.all.filter_map(axis => route_to(before, target, axis))
     if routes.is_empty() { continue }

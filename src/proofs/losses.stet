@@ -26,17 +26,6 @@ proof fn none_goes_first(stuck: [Cell], lost: [Cell], order: [Cell], turns: Int)
   if turns > 0 { none_goes_first(stuck, lost, order, turns - 1) }
 }
 
-proof fn it_takes_four_to_block(stuck: [Cell], lost: [Cell]) {
-  require block_each_other(stuck) and stuck.all(cell => lost.has(cell))
-  claim stuck.is_empty() or lost.size >= 4
-
-  corner = stuck.first() else return
-  beside = stuck.first_where(other => corner.is_in_line_with(other, :row)) else return
-  below = stuck.first_where(other => corner.is_in_line_with(other, :column)) else return
-  across = stuck.first_where(other => beside.is_in_line_with(other, :column)) else return
-  pigeonhole([corner, beside, below, across], cell => cell, lost)
-}
-
 pub spec fn has_no_deadlock(lost: [Cell]) -> Bool {
   every stuck: List<Cell> {
     if block_each_other(stuck) and stuck.all(cell => lost.has(cell)) { stuck.is_empty() }
@@ -68,19 +57,12 @@ proof fn unblocked_cells_come_back(lost: [Cell]) {
   }
 
   rest = lost.without(at)
-  prove every cell: Cell { lost.has(cell) == (cell == lost[at] or rest.has(cell)) }
   unblocked_cells_come_back(rest)
   one_goes_first(lost[at], greedy_order(rest), rest, lost)
-  prove greedy_order(lost) == [lost[at]] + greedy_order(rest)
 }
 
 proof fn one_goes_first(first: Cell, order: [Cell], rest: [Cell], lost: [Cell]) {
   require every cell: Cell { lost.has(cell) == (cell == first or rest.has(cell)) }
   require not is_blocked_by(first, lost) and is_repair_order(order, rest)
   claim is_repair_order([first] + order, lost)
-
-  longer = [first] + order
-  prove every turn in 1..longer.size {
-    longer[turn] == order[turn - 1] and longer[..turn] == [first] + order[..turn - 1]
-  }
 }

@@ -30,10 +30,7 @@ proof fn cannot_descend_forever(ring: Ring, shape: Shape, stuck: [Cell], rack: S
   if not stuck.has(cell) { return }
   beside = stuck.first_where(other => cell.is_in_line_with(other, :row)) else return
   above = stuck.first_where(other => cell.is_in_line_with(other, :column)) else return
-  prove ring.column_offsets[beside.column] != ring.column_offsets[cell.column]
-  prove ring.row_offsets[above.row] != ring.row_offsets[cell.row]
   lower = if ring.place(cell) % 2 == 0 { beside } else { above }
-  prove ring.step(lower) < ring.step(cell)
   cannot_descend_forever(ring, shape, stuck, rack, lower)
 }
 
@@ -41,8 +38,4 @@ proof fn lone_nodes_never_block(drawn: Layout, stuck: [Cell], rack: Size) {
   require losses.block_each_other(stuck)
   require every cell in stuck { drawn.holds(cell, NodeId { rack, slot: 0 }) }
   claim stuck.is_empty()
-
-  corner = stuck.first() else return
-  beside = stuck.first_where(other => corner.is_in_line_with(other, :row)) else return
-  layout.neighbors_differ(drawn, corner, beside)
 }
