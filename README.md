@@ -32,6 +32,8 @@ That backs up 100 grids of 6 by 6 fragments, plus parity, on 4 racks of 6 nodes,
 
 Cells are `(row,column)`, from 0, and `r1n4` is node 4 of rack 1. "As planned" is what would cross between racks if nothing had to be sent again, and "if not combined" is the same plan with each fragment sent by itself.
 
+A grid is *exposed* to a rack if it isn't unrecoverable, but would be if that rack were lost too. It's *rack-safe* if it's neither unrecoverable nor exposed to any rack. "Before" is before any disk fails, and "after" is the drill's end, when whatever wasn't restored counts as lost. The worst rack is the one to which most grids are then exposed, and the lowest on a tie.
+
 This fails a whole rack, and lists the repairs. Those in stage 2 read what stage 1 rebuilt.
 
     tmp/main --grids 1 --rows 3 --columns 3 --racks 3 --nodes-per-rack 4 --fail r1 --plan --seed 1
@@ -43,9 +45,27 @@ This fails a whole rack, and lists the repairs. Those in stage 2 read what stage
     grid 0 stage 2: (2,1) to r2n0 by column from r0n0 r0n1 r2n1
     ...
 
-`--help` lists the options, such as `--loss`, `--duplicate` and `--late` for the network's faults. The exit code is 0 if everything was restored, 1 if not, 2 for a wrong option, 3 if the report couldn't be written, and 102 if memory ran out.
+`--help` lists the options, such as `--loss`, `--duplicate` and `--late` for the network's faults. The exit code is 0 if everything was restored, 1 if not, 2 for a wrong option or layout, 3 if the report couldn't be written, and 102 if memory ran out.
 
-A run holds two copies of the data in memory, about 250 bytes more for each fragment and each node, and every piece that's on its way. With large fragments and many late messages, the pieces can take more than the data.
+A run holds two copies of the data in memory, about 280 bytes more for each fragment and 250 for each node, and every piece that's on its way. With large fragments and many late messages, the pieces can take more than the data.
+
+## Surviving the loss of a rack
+
+`--fail r1` makes 85 of the default 100 grids unrecoverable, and with `--rack-safe` they're all restored. That option does three things:
+
+- It draws a rack-safe layout from the seed. That takes more racks than half the longest line, parity included, which is 4 by default.
+- It chooses homes for safety. It first prefers a rack whose fragments of the grid could all be rebuilt if they alone were lost, and then the rack that the fragment was in. No repair is dropped or put off for that.
+- It ends the output with a line for each grid that's left exposed, such as `grid 2 is exposed to: r0 r1`. Those don't change the exit code.
+
+`--layout FILE` starts from your own layout, in place of a drawn one. Each line is a row of node names with parity last, separated by spaces or tabs. A grid's parity row comes last, and blank lines separate the grids. This is one grid with 2 by 2 fragments of data:
+
+    r0n0 r1n0 r1n1
+    r1n0 r1n1 r2n0
+    r2n0 r2n1 r0n1
+
+The file sets the grids' number and shape, so `--grids`, `--rows` and `--columns` are refused beside it. A file is refused, with the line at fault, if it names a node that the cluster lacks or repeats one in a row or column, or if its grids aren't all of one shape, at least 2 by 2. To check a layout without failing anything:
+
+    tmp/main --layout layout.txt --rack-safe --fail-random 0
 
 ## What's proved
 
@@ -59,22 +79,30 @@ These hold for any cluster, grid and set of failed disks, and whichever messages
 6. **Each time that a node asks for a repair's pieces, it asks any other rack for at most one,** and asks a helper only for what's in the helper's own rack. The rest of this rule is only tested.
 7. **Just the fragments on the failed disks are lost, and the others stay where they were.** A drill counts as complete only if every fragment of every grid is on a working disk.
 
+Of the rules about racks:
+
+- **Rule 9: each grid is judged rack-safe, exposed or unrecoverable exactly when it is,** and an exposed one has just the right racks listed. That goes by the first layout before the failures, and by what's really on the disks at the end.
+- **Rule 10, first half: a grid that `--rack-safe` draws survives the loss of any one rack,** in that some order of repairs would bring all of it back. That it's safe again after a repair is only tested.
+
 A run also stops before its time limit only when no message is on its way, and no node has any work in hand.
 
-The proofs end at the drill's outcome, before it's put into words or turned into an exit code. They're about runs that return, so they don't rule out a panic, and they don't say that any repair finishes.
+The proofs begin once the options and any layout file have been read. They end at the drill's outcome, before it's counted up, put into words or turned into an exit code. They're about runs that return, so they don't rule out a panic, and they don't say that any repair finishes.
 
 ## What's checked at run time
 
-A run panics if a helper is asked for a fragment that it doesn't have, if a piece comes from the wrong line, if a home's finished piece doesn't cover the rest of the line, or if a repair would be reported as out of time while there's time left. Though they're proved, each order is also checked against the disks as it's sent, and the disks are checked for rules 1 and 3 at the end.
+A run panics if a helper is asked for a fragment that it doesn't have, if a piece comes from the wrong line, if a home's finished piece doesn't cover the rest of the line, or if a repair would be reported as out of time while there's time left. It also panics if `--rack-safe` would draw a node twice in a line, or if the reserved homes no longer fit when they're moved to make way for a safer one. Though they're proved, each order is also checked against the disks as it's sent, and the disks are checked for rules 1 and 3 at the end.
 
 ## What's only tested
 
 - Planned repairs do finish, with up to 80% of messages lost. Whole drills on the default grid are compared with a separate model.
 - On a sound network no question is repeated, so a repair sends just one piece out of each other rack that it reads. That's tried on lines of up to 20 fragments, in up to 12 racks.
 - Each repair is in the earliest stage that it could be, so none waits on itself. This and rule 4 are compared with a model on random damage to grids of up to 9 by 9, and on chains of up to 36 repairs. Another model checks rule 4 on all 4,096 ways to damage a grid of 3 by 4.
-- Rule 8: a grid is short of homes only if no choice of homes would do. That's compared with trying every choice, on grids of up to 6 by 6.
-- Where no homes need to be reserved, the line and the home send the least between racks, which is compared with trying them all. The other preferences have examples.
-- The network's faults, the traffic counts, the report's words and figures, the options and the exit codes.
+- Rule 8: a grid is short of homes only if no choice of homes would do. That's compared with trying every choice, on grids of up to 6 by 6, with and without `--rack-safe`.
+- Rule 10, second half: with three working nodes in every rack, a drawn grid is rack-safe again once it's wholly restored. That's tried on grids of up to 9 by 9, in the fewest racks and in one more.
+- Rule 11: safety changes neither the repairs nor their stages. Each home is the safest that leaves room for the other repairs, which is compared with trying every choice.
+- A drawn layout has at most two fragments of a line in a rack, and even shares within each rack, for every shape up to 11 by 11. That it favors no node is tested on 6,000 grids.
+- Where no homes need to be reserved, the line and the home send the least between racks, among the safest if `--rack-safe` is given. That is compared with trying them all. The other preferences have examples.
+- The network's faults, the traffic counts, the report's words and figures, the options, reading a layout file and the exit codes.
 
 ## Where things are
 
@@ -82,6 +110,8 @@ A run panics if a helper is asked for a fragment that it doesn't have, if a piec
 |-|-|
 | grid, parity, backup | The grids and their parity |
 | cluster, layout | The nodes, and which one holds what |
+| layout_file, safe_layout | The layouts that `--layout` reads and `--rack-safe` draws |
+| safety, risks | Which racks a grid is exposed to, and which are safe for a repair |
 | planner, losses | The repairs, and the reasons why some fragments have none |
 | reservations, matching | The homes that a small cluster has to keep for later repairs |
 | piece, messages, node, coordinator | The protocol, which has no clock or network of its own |
