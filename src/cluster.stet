@@ -41,6 +41,9 @@ pub fn Cluster.named(self, name: Str) -> List<NodeId> {
   @nodes().filter(node => name == node.text() or name == "r{node.rack}")
 }
 
+// Finds the rack that's called r2, say.
+pub fn Cluster.rack_called(self, name: Str) -> Size? { @node_called("{name}n0")?.rack }
+
 // Finds one node by its name, without looking through them all.
 pub fn Cluster.node_called(self, name: Str) -> NodeId? {
   (rack, slot) = (try name.strip_prefix("r")).cut('n')
@@ -72,4 +75,10 @@ test "a node is called by just the name that the report gives it" {
   expect cluster.node_called(each("", "r1", "r1n", "rn1", "r11n0", "r0n12", "r01n0", "r1n+1"))
     == none
   expect cluster.node_called(each("R1n1", "r1n1n1", "r99999999999999999999n0")) == none
+}
+
+test "so is a rack" {
+  cluster = Cluster { racks: 11, nodes_per_rack: 1 }
+  expect cluster.rack_called("r0") == 0 and cluster.rack_called("r10") == 10
+  expect cluster.rack_called(each("", "r", "1", "r11", "r01", "r+1", "R1", "r1n", "r1n0")) == none
 }

@@ -29,12 +29,14 @@ pub data Drill {
   seed: Int,
   given: List<Layout>? = none,  // Where the fragments start out, if that isn't left to chance.
   rack_safe: Bool = false,      // Whether to choose homes that survive the loss of a rack.
+  spares: Set<NodeId> = Set(),  // Empty nodes that are plugged in after the failures.
 }
-  where if given is some(layouts) {
-    layouts.size == grid_count and every grid, each in layouts {
-      each.grid == grid and each.shape == shape and each.is_whole()
+  where spares.all(id => id.slot >= cluster.nodes_per_rack and not failed.has(id)),
+    if given is some(layouts) {
+      layouts.size == grid_count and every grid, each in layouts {
+        each.grid == grid and each.shape == shape and each.is_whole()
+      }
     }
-  }
 
 // Each lost fragment is in exactly one of `restored`, `unfinished` and `losses`.
 pub data Outcome {
@@ -75,10 +77,12 @@ spec fn Plan.last(self) -> Placement { Placement { layouts: @layouts } }
 
 pub spec fn Drill.has(self, cell: Cell) -> Bool { cell.grid < @grid_count and @shape.has(cell) }
 
-pub spec fn Drill.is_working(self, id: NodeId) -> Bool { @cluster.has(id) and not @failed.has(id) }
+pub spec fn Drill.is_working(self, id: NodeId) -> Bool {
+  (@cluster.has(id) and not @failed.has(id)) or @spares.has(id)
+}
 
 pub spec fn Drill.has_enough_nodes(self) -> Bool {
-  @cluster.nodes().filter(id => not @failed.has(id)).size >= @shape.span()
+  @cluster.nodes().filter(id => not @failed.has(id)).size + @spares.size >= @shape.span()
 }
 
 pub spec fn Drill.draws_for_safety(self) -> Bool { @rack_safe and @given is none }
@@ -221,7 +225,7 @@ fn Drill.plan(self) -> Plan {
   claim if @given is some(layouts) { result.first.layouts == layouts }
   claim if @has_enough_nodes() { result.losses.all(left => left.unplaced.is_empty()) }
 
-  working = @cluster.nodes().filter(id => not @failed.has(id))
+  working = @working_nodes()
   var plan = Plan { holdings: Map.of(working, id => (id, List<Cell>())) }
   var planner = Planner.new(working), rng = rng_for(@seed, :placement)
   for grid in 0..@grid_count {
@@ -249,6 +253,17 @@ fn Drill.plan(self) -> Plan {
   }
 
   plan
+}
+
+// They're in order of rack and number, which is how the planner breaks ties.
+fn Drill.working_nodes(self) -> List<NodeId> {
+  claim every id: NodeId { result.has(id) == @is_working(id) }
+  claim result.all_distinct(id => id) and (result.size >= @shape.span()) == @has_enough_nodes()
+
+  var nodes = @cluster.nodes().filter(id => not @failed.has(id))
+  nodes.append(@spares.keys())
+  nodes.sort_by(id => (id.rack, id.slot))
+  nodes
 }
 
 fn Drill.first_layout(self, grid: Size, edit rng: random.Rng) -> Layout {

@@ -8,6 +8,7 @@ data Sample {
   columns: Side,
   failures: Spare,
   max_running: Few,
+  spares: Few?,
   seed: u16,
 }
 
@@ -32,7 +33,12 @@ fn Sample.drill(self, faults: Faults, time_limit: Duration = 1h) -> Drill {
     max_running: @max_running,
     time_limit,
     seed: @seed,
+    spares: random_spares(cluster, @spares else 0, edit rng),
   }
+}
+
+fn random_spares(cluster: Cluster, count: Size, edit rng: random.Rng) -> Set<NodeId> {
+  Set.of(List.filled_by(count, at => node(rng.below(cluster.racks), cluster.nodes_per_rack + at)))
 }
 
 // The command's default cluster and grid, with less data, and with no faults in the network.
@@ -148,7 +154,8 @@ test "new homes work, and one is always found among as many nodes as a row and c
   drill = sample.drill(Faults {})
   outcome = drill.run()
   expect outcome.restored.all(repair => not drill.failed.has(repair.home))
-  if drill.cluster.size() - drill.failed.size >= sample.rows + sample.columns - 1 {
+  working = drill.cluster.size() - drill.failed.size + drill.spares.size
+  if working >= sample.rows + sample.columns - 1 {
     expect outcome.losses.all(each => each.unplaced.is_empty())
   }
 }
@@ -239,4 +246,17 @@ test "that's so where the homes that were reserved at first would push a fragmen
 
   expect outcome.safety_after.has(:rack_safe)
   expect outcome.safety_after.all(safety => safety is not :exposed(_))
+}
+
+test "spares start out empty, and change neither what's lost nor where the rest is" (
+  sample: Sample,
+  rack_safe: Bool,
+) {
+  usual = sample.drill(Faults {})
+  can_draw = sample.racks >= safe_layout.racks_needed(usual.shape)
+  drill = Drill { ..usual, rack_safe: rack_safe and can_draw }
+  plan = drill.plan()
+  var without = Drill { ..drill, spares: Set() }.plan()
+  for id in drill.spares { without.holdings[id] = [] }
+  expect plan.holdings == without.holdings and plan.lost == without.lost
 }

@@ -27,6 +27,7 @@ data Options {
   nodes_per_rack: Count = 6,    // how many nodes each rack has
   named_failures: List<Text>,   // fail a node such as r0n2, or a rack such as r1
   fail_random: Size?,           // also fail N random disks (3 if there's no --fail)
+  spare_racks: List<Text>,      // then add an empty node to a rack such as r1, to rebuild onto
   loss: Percent = 5,            // how many messages are lost
   duplicate: Percent = 5,       // how many arrive twice
   late: Percent = 5,            // how many are held up, for as much as a second
@@ -39,6 +40,7 @@ data Options {
 Options is cli.Cli {
   layout as "--layout FILE",
   named_failures as "--fail NAME",
+  spare_racks as "--spare RACK",
   loss as "--loss PERCENT",
   duplicate as "--duplicate PERCENT",
   late as "--late PERCENT"
@@ -98,6 +100,7 @@ fn Options.drill(self) -> Drill {
     seed: @seed,
     given,
     rack_safe: @rack_safe,
+    spares: @spares(cluster),
   }
 }
 
@@ -128,6 +131,19 @@ fn Options.failures(self, cluster: Cluster) -> Set<NodeId> {
   var rng = drill.rng_for(@seed, :failures)
   failed.extend(rng.sample(working, count))
   failed
+}
+
+// Each spare takes its rack's next number.
+fn Options.spares(self, cluster: Cluster) -> Set<NodeId> {
+  var spares = Set<NodeId>(), added = Map<Size, Size>()
+  for name in @spare_racks {
+    rack = cluster.rack_called(name) else fail invalid("there's no rack called {name}")
+    edit earlier = added.get_or_insert(rack, 0)
+    spares.add(NodeId { rack, slot: cluster.nodes_per_rack + earlier })
+    earlier += 1
+  }
+
+  spares
 }
 
 fn main() -> u8 {

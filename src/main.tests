@@ -89,6 +89,11 @@ fn expect_each_option() -> u8 {
     max_running: 11,
     time_limit: 12s,
     seed: 13,
+    spares: Set.of([
+      NodeId { rack: 5, slot: 7 },
+      NodeId { rack: 5, slot: 8 },
+      NodeId { rack: 0, slot: 7 },
+    ]),
   }
 
   0
@@ -97,6 +102,7 @@ fn expect_each_option() -> u8 {
 test "each option sets its own part of the drill" with scenarios {
   words = "--grids 2 --rows 3 --columns 4 --fragment-size 5 --racks 6 --nodes-per-rack 7 --loss 8"
     + " --duplicate 9 --late 10 --parallel 11 --time-limit 12s --seed 13 --fail r5n6"
+    + " --spare r5 --spare r0 --spare r5"
   scenarios.run(expect_each_option, autostart: false, () => {
     expect run_command(words) == CommandResult {}
   })
@@ -383,5 +389,44 @@ test "a repair that was only planned doesn't make its grid safe" with scenarios 
       safe_grid,
       "--nodes-per-rack 3 --fail r0n0 --rack-safe --plan --time-limit 0ms",
     ) == CommandResult { exit_code: 1, stdout }
+  })
+}
+
+test "a spare is refused unless it names one of the cluster's racks" with scenarios {
+  with_tool(() => {
+    for name in ["r4", "r01", "r1n6", "r1n0", "1"] {
+      expect run_command("--spare r1 --spare {name}") == refusal("there's no rack called {name}")
+    }
+  })
+}
+
+test "a spare isn't there yet when the fragments are laid out, or when the disks fail"
+    with scenarios {
+  with_tool(() => {
+    expect run_command("--spare r1 --fail r1n6") == refusal("there's no node or rack called r1n6")
+    expect run_command("--spare r1 --fail-random 25")
+      == refusal("can't fail 25 of 24 working disks")
+    expect run_layout("r0n0 r1n0\nr1n6 r0n0\n", "--spare r1")
+      == refusal("line 2 of the layout: there's no node called r1n6")
+    expect run_command("--racks 1 --spare r0")
+      == refusal("it takes 7 nodes to keep a row's or a column's fragments apart")
+
+    for seed in 1..4 {
+      for option in ["", "--rack-safe", "--fail r1 --fail-random 2"] {
+        drill = "--grids 3 --fragment-size 1 --seed {seed} {option}"
+        expect run_command("{drill} --spare r1 --spare r3").stdout.lines()[..2]
+          == run_command(drill).stdout.lines()[..2]
+      }
+    }
+  })
+}
+
+test "spares work in a rack that has failed, and house what would be short of homes"
+    with scenarios {
+  with_tool(() => {
+    arguments = "--nodes-per-rack 1 --fail r0 --fail r2"
+    expect run_layout("r0n0 r1n0\nr1n0 r0n0\n", arguments).exit_code == 1
+    result = run_layout("r0n0 r1n0\nr1n0 r0n0\n", "{arguments} --spare r0 --plan")
+    expect result.exit_code == 0 and result.stdout.contains("(1,1) to r0n1 by row")
   })
 }
