@@ -41,6 +41,7 @@ pub data Drill {
 // Each lost fragment is in exactly one of `restored`, `unfinished` and `losses`.
 pub data Outcome {
   lost_count: Size,
+  on_spares: Size = 0,  // How many of the restored fragments are on spares.
   restored: List<Repair>,
   unfinished: List<Repair>,  // These were planned, but the time ran out.
   losses: List<Losses>,
@@ -200,6 +201,7 @@ pub fn Drill.run(self) -> Outcome {
 
   Outcome {
     lost_count: plan.lost.size,
+    on_spares: restored.count(repair => @spares.has(repair.home)),
     restored,
     unfinished,
     losses: plan.losses,

@@ -428,5 +428,9 @@ test "spares work in a rack that has failed, and house what would be short of ho
     expect run_layout("r0n0 r1n0\nr1n0 r0n0\n", arguments).exit_code == 1
     result = run_layout("r0n0 r1n0\nr1n0 r0n0\n", "{arguments} --spare r0 --plan")
     expect result.exit_code == 0 and result.stdout.contains("(1,1) to r0n1 by row")
+    expect result.stdout.contains("\n  on spares      2 fragments, 200 bytes\n")
+
+    late = run_layout("r0n0 r1n0\nr1n0 r0n0\n", "{arguments} --spare r0 --time-limit 0ms")
+    expect late.stdout.contains("\n  on spares      0 fragments, 0 bytes\n")
   })
 }

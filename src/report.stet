@@ -39,9 +39,13 @@ fn results(drill: Drill, outcome: Outcome) -> List<List<Text>> {
     ["Failed disks", if failed.is_empty() { "none" } else { failed.join(" ") }],
     ["Lost", amount(outcome.lost_count, size)],
     ["Restored", amount(outcome.restored.size, size)],
+  ]
+
+  if not drill.spares.is_empty() { rows.push(["  on spares", amount(outcome.on_spares, size)]) }
+  rows.append([
     ["Chained repairs", chains(outcome.restored)],
     ["Unrecoverable", "{amount(unrecoverable, size)} in {broken_grids.with_noun("grid", "grids")}"],
-  ]
+  ])
 
   unplaced = outcome.losses.sum(each => each.unplaced.size)
   if unplaced > 0 { rows.push(["Short of homes", amount(unplaced, size)]) }

@@ -108,3 +108,14 @@ test "a rack-safe drill lists the exposed grids, after the other lines about gri
   expect summary(Drill { ..example_drill(), rack_safe: true }, mixed_outcome())
     == summary(example_drill(), mixed_outcome()) + exposed
 }
+
+test "a drill with spares has one more row, even if they hold nothing" {
+  (on_spares, row) = each(
+    (0, "  on spares      0 fragments, 0 bytes"),
+    (1, "  on spares      1 fragment, 1,000 bytes"),
+  )
+  drill = Drill { ..example_drill(), spares: Set.of([node(0, 3)]) }
+  usual = summary(example_drill(), mixed_outcome()).lines().map(line => "{line}")
+  expect summary(drill, Outcome { ..mixed_outcome(), on_spares })
+    == "{usual[..3].join("\n")}\n{row}\n{usual[3..].join("\n")}\n"
+}
