@@ -229,7 +229,7 @@ fn Drill.plan(self) -> Plan {
 
   working = @working_nodes()
   var plan = Plan { holdings: Map.of(working, id => (id, List<Cell>())) }
-  var planner = Planner.new(working), rng = rng_for(@seed, :placement)
+  var planner = Planner.new(working, @spares), rng = rng_for(@seed, :placement)
   for grid in 0..@grid_count {
     invariant every id: NodeId {
       plan.holdings.has(id) == working.has(id) and planner.can_use(id) == working.has(id)

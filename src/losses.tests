@@ -246,3 +246,40 @@ test "that's so when many fragments of a line compete for a few nodes" (
     expect_safety_to_come_second(first, failed, rng.sample(working, rng.between(2, 5)))
   }
 }
+
+// Spares cost no repair and put none off, and a fragment goes to one whenever that would leave room
+// for the repairs after it.
+test "in a small cluster, a spare is passed over only if it would cost a repair" (
+  rows: SmallSide,
+  columns: SmallSide,
+  seed: u16,
+) {
+  var rng = random.new(seed)
+  cluster = Cluster { racks: 3, nodes_per_rack: max(rows, columns).ceil_div(3) + rng.below(2) }
+  for _ in 0..40 {
+    failed = Set.of(rng.sample(cluster.nodes(), rng.between(2, 4)))
+    spares = List.filled_by(rng.between(1, 2), at => node(rng.below(3), 9 + at))
+    var working = cluster.nodes().filter(id => not failed.has(id)) + spares
+    rng.shuffle(edit working)
+    var now = layout.scatter(0, Shape { rows, columns }, cluster, edit rng)
+    now.lose(failed)
+
+    var unaware = Planner.new(working), as_any_node = copy now
+    var planner = Planner.new(working, Set.of(spares)), planned = copy now
+    repairs = planner.plan(edit planned)
+    expect repairs.map(each => (each.target, each.stage))
+      == unaware.plan(edit as_any_node).map(each => (each.target, each.stage))
+
+    for turn, repair in repairs {
+      later = repairs[turn + 1..].map(each => each.target)
+      for spare in spares {
+        if spares.has(repair.home) or now.ruled_out(repair.target).has(spare) { continue }
+        var on_spare = copy now
+        on_spare.place(repair.target, spare)
+        expect not can_house(later, on_spare, working)
+      }
+
+      now.place(repair.target, repair.home)
+    }
+  }
+}

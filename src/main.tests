@@ -434,3 +434,200 @@ test "spares work in a rack that has failed, and house what would be short of ho
     expect late.stdout.contains("\n  on spares      0 fragments, 0 bytes\n")
   })
 }
+
+// Runs a drill from this layout, with three nodes in each of that many racks, and lists the
+// repairs.
+fn plan_layout(text: Str, racks: Int, arguments: Str) -> CommandResult {
+  write_file("layout.txt", text)
+  sound = "--fragment-size 100 --loss 0 --duplicate 0 --late 0"
+  run_command("--layout layout.txt --racks {racks} --nodes-per-rack 3 --plan {sound} {arguments}")
+}
+
+const diagonal_grid = "r0n0 r1n0 r2n0\nr1n1 r2n1 r0n0\nr2n2 r0n0 r1n2\n"
+
+test "a failed disk is rebuilt onto a spare" with scenarios {
+  stdout = """
+    grid 0 stage 1: (0,0) to r0n3 by row from r1n0 r2n0
+    grid 0 stage 1: (1,2) to r0n3 by row from r1n1 r2n1
+    grid 0 stage 1: (2,1) to r0n3 by row from r2n2 r1n2
+
+    Failed disks     r0n0
+    Lost             3 fragments, 300 bytes
+    Restored         3 fragments, 300 bytes
+      on spares      3 fragments, 300 bytes
+    Chained repairs  none
+    Unrecoverable    0 fragments, 0 bytes in 0 grids
+    Rack-safe grids  1 before, 1 after
+    Worst rack       none
+
+    Within racks       0 bytes
+    Between racks      600 bytes
+      as planned       600 bytes
+      if not combined  600 bytes
+    Busiest link       r0, 600 bytes
+    Messages           18 sent, 0 lost, 0 duplicated, 0 late
+
+    """
+  with_tool(() => {
+    expect plan_layout(diagonal_grid, 3, "--fail r0n0 --spare r0") == CommandResult { stdout }
+  })
+}
+
+test "a spare comes first, even if that sends more between racks" with scenarios {
+  stdout = """
+    grid 0 stage 1: (0,0) to r3n3 by row from r1n0 r2n0
+    grid 0 stage 1: (1,2) to r3n3 by row from r1n1 r2n1
+    grid 0 stage 1: (2,1) to r3n3 by row from r2n2 r1n2
+
+    Failed disks     r0n0
+    Lost             3 fragments, 300 bytes
+    Restored         3 fragments, 300 bytes
+      on spares      3 fragments, 300 bytes
+    Chained repairs  none
+    Unrecoverable    0 fragments, 0 bytes in 0 grids
+    Rack-safe grids  1 before, 1 after
+    Worst rack       none
+
+    Within racks       0 bytes
+    Between racks      600 bytes
+      as planned       600 bytes
+      if not combined  600 bytes
+    Busiest link       r3, 600 bytes
+    Messages           18 sent, 0 lost, 0 duplicated, 0 late
+
+    """
+  with_tool(() => {
+    expect plan_layout(diagonal_grid, 4, "--fail r0n0 --spare r3") == CommandResult { stdout }
+  })
+}
+
+test "among the spares, the cheapest and then the least used comes first" with scenarios {
+  stdout = """
+    grid 0 stage 1: (0,0) to r1n3 by row from r1n0 r2n0
+    grid 0 stage 1: (1,2) to r1n4 by row from r1n1 r2n1
+    grid 0 stage 1: (2,1) to r1n3 by row from r2n2 r1n2
+    grid 1 stage 1: (0,1) to r1n4 by row from r1n0 r2n1
+    grid 1 stage 1: (1,0) to r1n3 by row from r2n0 r1n1
+
+    Failed disks     r0n0
+    Lost             5 fragments, 500 bytes
+    Restored         5 fragments, 500 bytes
+      on spares      5 fragments, 500 bytes
+    Chained repairs  none
+    Unrecoverable    0 fragments, 0 bytes in 0 grids
+    Rack-safe grids  2 before, 1 after
+    Worst rack       r1, 1 grid
+
+    Within racks       500 bytes
+    Between racks      500 bytes
+      as planned       500 bytes
+      if not combined  500 bytes
+    Busiest link       r1, 500 bytes
+    Messages           30 sent, 0 lost, 0 duplicated, 0 late
+
+    """
+  with_tool(() => {
+    text = "{diagonal_grid}\nr1n0 r0n0 r2n1\nr0n0 r2n0 r1n1\nr2n1 r1n2 r0n1\n"
+    expect plan_layout(text, 4, "--fail r0n0 --spare r3 --spare r1 --spare r1")
+      == CommandResult { stdout }
+  })
+}
+
+test "a failed rack is rebuilt onto a spare in its place" with scenarios {
+  stdout = """
+    grid 0 stage 1: (0,2) to r1n3 by row from r0n0 r0n1
+    grid 0 stage 1: (1,0) to r1n3 by row from r2n0 r2n1
+    grid 0 stage 1: (2,1) to r1n3 by row from r2n1 r0n2
+
+    Failed disks     r1n0 r1n1 r1n2
+    Lost             3 fragments, 300 bytes
+    Restored         3 fragments, 300 bytes
+      on spares      3 fragments, 300 bytes
+    Chained repairs  none
+    Unrecoverable    0 fragments, 0 bytes in 0 grids
+    Rack-safe grids  1 before, 1 after
+    Worst rack       none
+
+    Within racks       200 bytes
+    Between racks      400 bytes
+      as planned       400 bytes
+      if not combined  600 bytes
+    Busiest link       r1, 400 bytes
+    Messages           18 sent, 0 lost, 0 duplicated, 0 late
+
+    """
+  with_tool(() => {
+    text = "r0n0 r0n1 r1n0\nr1n0 r2n0 r2n1\nr2n1 r1n0 r0n2\n"
+    expect plan_layout(text, 3, "--fail r1 --spare r1") == CommandResult { stdout }
+  })
+}
+
+test "a repair that was only planned isn't on its spare" with scenarios {
+  stdout = """
+    grid 0 stage 1: (0,0) to r0n3 by row from r1n0 r2n0 (unfinished)
+    grid 0 stage 1: (1,2) to r0n3 by row from r1n1 r2n1 (unfinished)
+    grid 0 stage 1: (2,1) to r0n3 by row from r2n2 r1n2 (unfinished)
+
+    Failed disks     r0n0
+    Lost             3 fragments, 300 bytes
+    Restored         0 fragments, 0 bytes
+      on spares      0 fragments, 0 bytes
+    Chained repairs  none
+    Unrecoverable    0 fragments, 0 bytes in 0 grids
+    Out of time      3 fragments, 300 bytes
+    Rack-safe grids  1 before, 0 after
+    Worst rack       r1, 1 grid
+
+    Within racks       0 bytes
+    Between racks      0 bytes
+      as planned       600 bytes
+      if not combined  600 bytes
+    Busiest link       none
+    Messages           0 sent, 0 lost, 0 duplicated, 0 late
+
+    """
+  with_tool(() => {
+    expect plan_layout(diagonal_grid, 3, "--fail r0n0 --spare r0 --time-limit 0ms")
+      == CommandResult { exit_code: 1, stdout }
+  })
+}
+
+test "a drawn grid is rebuilt onto a spare in the failed disk's rack" with scenarios {
+  stdout = """
+    grid 0 stage 1: (1,1) to r2n6 by row from r1n1 r2n1 r0n0
+    grid 1 stage 1: (2,2) to r2n6 by column from r0n4 r1n1 r1n2
+
+    Failed disks     r2n2
+    Lost             2 fragments, 200 bytes
+    Restored         2 fragments, 200 bytes
+      on spares      2 fragments, 200 bytes
+    Chained repairs  none
+    Unrecoverable    0 fragments, 0 bytes in 0 grids
+    Rack-safe grids  2 before, 2 after
+    Worst rack       none
+
+    Within racks       200 bytes
+    Between racks      400 bytes
+      as planned       400 bytes
+      if not combined  500 bytes
+    Busiest link       r2, 400 bytes
+    Messages           16 sent, 0 lost, 0 duplicated, 0 late
+
+    """
+  with_tool(() => {
+    drill = "--rack-safe --grids 2 --rows 3 --columns 3 --fragment-size 100 --seed 11"
+    sound = "--loss 0 --duplicate 0 --late 0"
+    expect run_command("{drill} --fail-random 1 --spare r2 --plan {sound}")
+      == CommandResult { stdout }
+  })
+}
+
+test "a tie between spares goes to the lower rack, even if all its own nodes have failed"
+    with scenarios {
+  with_tool(() => {
+    for spares in ["--spare r0 --spare r3", "--spare r3 --spare r0"] {
+      result = plan_layout(diagonal_grid, 4, "--fail r0 {spares}")
+      expect result.stdout.starts_with("grid 0 stage 1: (0,0) to r0n3 by row")
+    }
+  })
+}

@@ -39,6 +39,8 @@ pub spec fn Repair.follows(self, layout: Layout) -> Bool {
 pub type Planner {
   nodes: List<NodeId>,                  // Those that work.
   working: Map<Size, List<NodeId>>,     // The same nodes, by rack.
+  spares: Set<NodeId>,                  // Those of them that are spares.
+  spare_counts: Map<Size, Size>,        // How many those are, in each rack that has any.
   link_load: Map<Size, Int> = Map(),    // The pieces that will enter or leave each rack.
   node_load: Map<NodeId, Int> = Map(),  // The fragments that each node will be given.
 }
@@ -47,15 +49,17 @@ pub type Planner {
 // A line whose other members all have homes.
 data Route { axis: Axis, sources: List<Source> }
 
-// Whether the home is reserved for another fragment, the risk in its rack, the pieces that cross
-// between racks, the load on the home's link, and the load on the home. Lower is better, and the
-// first part that differs decides.
+// Whether the home is reserved for another fragment, its rank, the pieces that cross between racks,
+// the load on the home's link, and the load on the home. Lower is better, and the first part that
+// differs decides.
 type Cost = (Bool, Rank, Int, Int, Int)
 
-pub fn Planner.new(working: [NodeId]) -> Planner {
+pub fn Planner.new(working: [NodeId], spares: Set<NodeId> = Set()) -> Planner {
   claim every node: NodeId { result.can_use(node) == working.has(node) }
 
-  Planner { nodes: working, working: working.group_by(node => node.rack) }
+  var spare_counts = Map<Size, Size>()
+  for node in spares { spare_counts.get_or_insert(node.rack, 0) += 1 }
+  Planner { nodes: working, working: working.group_by(node => node.rack), spares, spare_counts }
 }
 
 pub spec fn Planner.can_use(self, node: NodeId) -> Bool {
@@ -151,10 +155,11 @@ fn Planner.plan_stage(
     if layout.home(target) is not none { continue }
     routes = Axis.all.filter_map(axis => route_to(before, target, axis))
     if routes.is_empty() { continue }
-    var risk = Risk {}
-    if edit risks is some(known) {
-      risk = known.of(target)
-      reservations.make_way(edit reserved, layout, target, @nodes, risk)
+    risk = if edit risks is some(known) { known.of(target) } else { Risk {} }
+    if risks is not none or not @spares.is_empty() {
+      reservations.make_way(edit reserved, layout, target, @nodes, home => {
+        risk.rank(home.rack, is_spare: @spares.has(home))
+      })
     }
 
     needed = reservations.needed_by_neighbors(layout, target, reserved)
@@ -216,17 +221,22 @@ fn Planner.cheapest_repair(
         }
       }
 
-      rank = risk.rank(rack)
+      has_spares = @spare_counts.has(rack)
+      top_rank = risk.rank(rack, is_spare: has_spares)
       crossings = source_racks.size - if source_racks.has(rack) { 1 } else { 0 }
       link_load = @link_load.get(rack) else 0
 
       // Even an unused node in this rack wouldn't win, so there's no need to look at any.
-      if lowest is some(to_beat) and (false, rank, crossings, link_load, 0) >= to_beat { continue }
+      if lowest is some(to_beat) and (false, top_rank, crossings, link_load, 0) >= to_beat {
+        continue
+      }
+
       spec had_none = best is none
       for at, home in nodes {
         invariant if best is none { had_none }
         invariant if best is none { nodes[..at].all(node => layout.rules_out(target, node)) }
 
+        rank = if has_spares { risk.rank(rack, is_spare: @spares.has(home)) } else { top_rank }
         cost = (needed.has(home), rank, crossings, link_load, @node_load.get(home) else 0)
         if lowest is some(to_beat) and cost >= to_beat { continue }
         if ruled_out.has(home) { continue }

@@ -68,12 +68,30 @@ type Racks = Int where 2 <= it <= 8
 // Tries every line and every home for each repair. There are so many nodes that none is reserved
 // for another fragment, so the traffic between racks has to decide.
 test "no other line or home would send less between racks" (racks: Racks, seed: u16) {
+  expect_cheapest(racks, Set(), seed)
+}
+
+test "a spare is chosen whenever one is allowed, and the cheapest of them" (
+  racks: Racks,
+  seed: u16,
+) {
+  var rng = random.new(seed)
+  for count in 1..=4 {
+    expect_cheapest(
+      racks,
+      Set.of(List.filled_by(count, at => node(rng.below(racks), 9 + at))),
+      seed,
+    )
+  }
+}
+
+fn expect_cheapest(racks: Racks, spares: Set<NodeId>, seed: u16) {
   var rng = random.new(seed)
   cluster = Cluster { racks, nodes_per_rack: 18.ceil_div(racks) }
   shape = Shape { rows: 5, columns: 7 }
   failed = Set.of(rng.sample(cluster.nodes(), 4))
-  working = cluster.nodes().filter(id => not failed.has(id))
-  var grid = layout.scatter(0, shape, cluster, edit rng), planner = Planner.new(working)
+  working = cluster.nodes().filter(id => not failed.has(id)) + spares.keys()
+  var grid = layout.scatter(0, shape, cluster, edit rng), planner = Planner.new(working, spares)
   grid.lose(failed)
 
   // Where each fragment is, and the stage that put it there.
@@ -87,10 +105,15 @@ test "no other line or home would send less between racks" (racks: Racks, seed: 
     row = others.filter(each => each.row == repair.target.row)
     column = others.filter(each => each.column == repair.target.column)
     taken = (row + column).filter_map(each => placed.get(each)?.0)
+    allowed = working.filter(id => not taken.has(id))
+    free_spares = allowed.filter(id => spares.has(id))
+    choices = if free_spares.is_empty() { allowed } else { free_spares }
+    expect choices.has(repair.home)
+
     var costs = List<Size>()
     for line in [row, column] {
       if not line.all(each => placed.has(each) and placed[each].1 < repair.stage) { continue }
-      for home in working.filter(id => not taken.has(id)) {
+      for home in choices {
         costs.push(Set.of(line.map(each => placed[each].0.rack) + [home.rack]).size - 1)
       }
     }
@@ -133,4 +156,15 @@ test "a home is in a safe rack first, its former rack next, and only then the ch
     now.place(target, repair.home)
     stages[target] = repair.stage
   }
+}
+
+test "a spare is passed over if it's another fragment's only home, and not otherwise" {
+  // The second fragment has b0 in its column, so it can only go to the spare.
+  spare = node(2, 5)
+  var layout = drawn(["-- -- a0", "a2 b0 a3"])
+  var planner = Planner.new([node(1, 0), spare], Set.of([spare]))
+  expect planner.plan(edit layout).map(repair => repair.home) == [node(1, 0), spare]
+
+  layout = drawn(["-- -- a0", "b0 a2 a3"])
+  expect planner.plan(edit layout).map(repair => repair.home) == [spare, node(1, 0)]
 }

@@ -8,7 +8,7 @@ import ./cluster { NodeId }
 import ./grid { Axis, Cell, Line, Shape }
 import ./layout { Layout }
 import ./matching { Matching }
-import ./risks { Risk }
+import ./risks { Rank }
 
 // A fragment, the line in which it's the last one lost, and the other line that it's in.
 data Turn { cell: Cell, completes: Line, crosses: Line }
@@ -43,22 +43,22 @@ pub fn needed_by_neighbors(
   }))
 }
 
-// Moves the reservations around, so that the target's neighbors leave it the safest home that they
-// can do without. Every fragment that had a reservation still has one.
+// Moves the reservations around, so that the target's neighbors leave it the best-ranked home that
+// they can do without. Every fragment that had a reservation still has one.
 pub fn make_way(
   edit reserved: Map<Cell, NodeId>,
   layout: Layout,
   target: Cell,
   working: [NodeId],
-  risk: Risk,
+  rank: fn(NodeId) -> Rank,
 ) {
   needed = needed_by_neighbors(layout, target, reserved)
   if needed.is_empty() { return }
   allowed = options(layout, target, working)
-  safest = allowed.min_by(node => (risk.rank(node.rack), needed.has(node))) else return
-  if not needed.has(safest) { return }
+  best = allowed.min_by(node => (rank(node), needed.has(node))) else return
+  if not needed.has(best) { return }
 
-  // With the target at the top of the tree, its two lines know just which nodes they can spare.
+  // With the target at the top of the tree, its two lines know just which nodes they can give up.
   waiting = reserved.keys().filter(cell => cell != target and layout.home(cell) is none)
   var lines = Map<Line, Matching>()
   turns = fit_in(layout, waiting + [target], working, edit lines, held_back: target)
@@ -66,8 +66,8 @@ pub fn make_way(
 
   own_lines =
     Axis.all.map(axis => layout.shape.line_through(target, axis)).filter(line => lines.has(line))
-  spare = allowed.filter(node => own_lines.all(line => lines[line].can_spare(node)))
-  home = spare.min_by(node => risk.rank(node.rack)) else panic("the target had a home of its own")
+  free = allowed.filter(node => own_lines.all(line => lines[line].can_spare(node)))
+  home = free.min_by(rank) else panic("the target had a home of its own")
   for line in own_lines {
     if not lines[line].add(target, [home]) { panic("its line can spare that node") }
   }

@@ -18,10 +18,13 @@ pub type Risks {
 // What one fragment has to consider. By default, no rack is better than another.
 pub data Risk { unsafe_racks: Set<Size> = Set(), former_rack: Size? = none }
 
-// Whether the rack would be unsafe, and whether the fragment would be new to it. Lower is better.
-pub type Rank = (Bool, Bool)
+// Whether the home's rack would be unsafe, whether the fragment would be new to it, and whether the
+// home isn't a spare. Lower is better.
+pub type Rank = (Bool, Bool, Bool)
 
-pub fn Risk.rank(self, rack: Size) -> Rank { (@unsafe_racks.has(rack), @former_rack != rack) }
+pub fn Risk.rank(self, rack: Size, is_spare: Bool) -> Rank {
+  (@unsafe_racks.has(rack), @former_rack != rack, not is_spare)
+}
 
 pub fn Risks.new(first: Layout, failed: Set<NodeId>) -> Risks {
   var risks = Risks { first }
