@@ -12,7 +12,7 @@ import ./network { Faults, Network, Traffic }
 import ./node { Node }
 import ./placement { Placement }
 import ./planner { Planner, Repair, enough_nodes_leave_no_repair }
-import ./risks { Risks }
+import ./risks { Caution, Risks }
 import ./safe_layout
 import ./safety { Safety }
 import ./simulation { Simulation, is_on_disk }
@@ -230,6 +230,12 @@ fn Drill.plan(self) -> Plan {
   working = @working_nodes()
   var plan = Plan { holdings: Map.of(working, id => (id, List<Cell>())) }
   var planner = Planner.new(working, @spares), rng = rng_for(@seed, :placement)
+
+  // Where every grid that's restored has to end up rack-safe, that comes before the use of spares.
+  needs_caution = @rack_safe
+    and @given is none
+    and not @spares.is_empty()
+    and planner.has_room_to_return(@cluster.racks)
   for grid in 0..@grid_count {
     invariant every id: NodeId {
       plan.holdings.has(id) == working.has(id) and planner.can_use(id) == working.has(id)
@@ -245,13 +251,10 @@ fn Drill.plan(self) -> Plan {
     invariant plan.explains_losses()
     invariant plan.first.is_judged_by(plan.safety_before)
 
-    plan.add_grid(
-      @first_layout(grid, edit rng),
-      @failed,
-      @rack_safe,
-      proof_only(working),
-      edit planner,
-    )
+    homes = @first_layout(grid, edit rng)
+    caution: Caution = if needs_caution { planner.caution_for(homes, @failed) } else { :any_spare }
+    risks: Risks? = if @rack_safe { Risks.new(homes, @failed, caution) } else { none }
+    plan.add_grid(homes, @failed, risks, proof_only(working), edit planner)
   }
 
   plan
@@ -286,7 +289,7 @@ fn Plan.add_grid(
   edit self,
   take homes: Layout,
   failed: Set<NodeId>,
-  rack_safe: Bool,
+  take risks: Risks?,
   working: ProofOnly<List<NodeId>>,
   edit planner: Planner,
 ) {
@@ -313,7 +316,6 @@ fn Plan.add_grid(
 
   @first = proof_only(@first.with_grid(homes))
   @safety_before.push(safety.assess(homes))
-  risks: Risks? = if rack_safe { Risks.new(homes, failed) } else { none }
   homes.lose(failed)
   spec damaged = homes
   hand_out(edit @holdings, homes)

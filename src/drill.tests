@@ -225,13 +225,44 @@ test "a drawn grid is rack-safe again once it's restored, if every rack has thre
     cluster = Cluster { racks: max(rows, columns) / 2 + rng.between(1, 2), nodes_per_rack }
     racks = cluster.nodes().group_by(id => id.rack).values()
     failed = Set.of(racks.flat_map(nodes => rng.sample(nodes, nodes_per_rack - 3)))
-    outcome = Drill { ..default_drill(), cluster, shape, failed, seed, rack_safe: true }.run()
-    expect outcome.safety_before.all(safety => safety is :rack_safe)
-    expect outcome.losses.all(left => left.unplaced.is_empty()) and outcome.unfinished.is_empty()
-    for grid, safety in outcome.safety_after {
-      is_whole = outcome.losses.all(left => left.grid != grid)
-      expect safety == if is_whole { :rack_safe } else { :unrecoverable }
-    }
+    expect_safe_again(Drill { ..default_drill(), cluster, shape, failed, seed, rack_safe: true })
+  }
+}
+
+fn expect_safe_again(drill: Drill) {
+  outcome = drill.run()
+  expect outcome.safety_before.all(safety => safety is :rack_safe)
+  expect outcome.losses.all(left => left.unplaced.is_empty()) and outcome.unfinished.is_empty()
+  for grid, safety in outcome.safety_after {
+    is_whole = outcome.losses.all(left => left.grid != grid)
+    expect safety == if is_whole { :rack_safe } else { :unrecoverable }
+  }
+}
+
+// Each rack gets the spares that it needs to have three working nodes, and some get one more.
+fn drawn_with_spares(shape: Shape, seed: u16, edit rng: random.Rng) -> Drill {
+  longest = max(shape.rows, shape.columns)
+  racks = longest / 2 + rng.between(1, 2)
+  cluster = Cluster { racks, nodes_per_rack: longest.ceil_div(racks) + rng.below(4) }
+  failed = Set.of(rng.sample(cluster.nodes(), rng.between(1, racks + 1)))
+  var spares = Set<NodeId>()
+  for rack in 0..racks {
+    working = cluster.nodes_per_rack - failed.count(id => id.rack == rack)
+    count = max(3 - working, 0) + if rng.below(3) == 0 { 1 } else { 0 }
+    spares.extend(List.filled_by(count, at => node(rack, cluster.nodes_per_rack + at)))
+  }
+
+  Drill { ..default_drill(), cluster, shape, failed, seed, rack_safe: true, spares }
+}
+
+test "that's so with spares, even if they're among the three" (
+  rows: LongSide,
+  columns: LongSide,
+  seed: u16,
+) {
+  var rng = random.new(seed)
+  for _ in 0..3 {
+    expect_safe_again(drawn_with_spares(Shape { rows, columns }, seed, edit rng))
   }
 }
 
@@ -259,4 +290,59 @@ test "spares start out empty, and change neither what's lost nor where the rest 
   var without = Drill { ..drill, spares: Set() }.plan()
   for id in drill.spares { without.holdings[id] = [] }
   expect plan.holdings == without.holdings and plan.lost == without.lost
+}
+
+// No rule covers the safety of a layout that's given, so there a spare always comes first.
+test "a drawn grid passes a spare over only if putting spares first would leave it exposed" (
+  rows: LongSide,
+  columns: LongSide,
+  seed: u16,
+) {
+  var rng = random.new(seed)
+  for _ in 0..10 {
+    drill = Drill { ..drawn_with_spares(Shape { rows, columns }, seed, edit rng), grid_count: 1 }
+    var placing = rng_for(seed, :placement)
+    first = safe_layout.draw(0, drill.shape, drill.cluster, edit placing)
+    eager = Drill { ..drill, given: [first] }.plan()
+    if safety.assess(eager.layouts[0]) is not :exposed(_) {
+      expect drill.plan().repairs == eager.repairs
+    }
+  }
+}
+
+// A square grid with an odd side leaves the fewest racks almost no room. This has one spare.
+fn tight_drill(side: Size, nodes_per_rack: Size, failed: [NodeId], spare_rack: Size) -> Drill {
+  Drill {
+    ..default_drill(),
+    cluster: Cluster { racks: side / 2 + 1, nodes_per_rack },
+    shape: Shape { rows: side, columns: side },
+    failed: Set.of(failed),
+    rack_safe: true,
+    spares: Set.of([node(spare_rack, nodes_per_rack)]),
+  }
+}
+
+// In some of these grids, a fragment that's safe on the spare would take the place of a later one.
+test "every grid ends up safe, and no other fragment could be moved to the spare safely" {
+  drill = Drill {
+    ..tight_drill(each(3, 5, 7, 9), 4, [node(0, 3), node(1, 1)], spare_rack: 1),
+    grid_count: 40,
+    seed: each(388, 3396),
+  }
+
+  expect_safe_again(drill)
+  [spare] = drill.spares.keys() else panic("expected one spare")
+  plan = drill.plan()
+  for repair in plan.repairs {
+    last = plan.layouts[repair.target.grid]
+    if not last.is_whole() or last.ruled_out(repair.target).has(spare) { continue }
+    expect judge(drill.shape.cells(last.grid), drill.cluster.racks, cell => {
+      if cell == repair.target { spare } else { last.home(cell) }
+    }) is :exposed(_)
+  }
+}
+
+test "another rack's fragment isn't put on a spare that a later one needs for its return" {
+  failed = [node(0, 1), node(1, 0), node(2, 1), node(2, 3)]
+  expect_safe_again(Drill { ..tight_drill(5, 4, failed, spare_rack: 2), seed: 3758 })
 }

@@ -5,7 +5,12 @@ import ./cluster { NodeId }
 import ./grid { Axis, Cell }
 import ./layout { Layout }
 import ./reservations
-import ./risks { Rank, Risk, Risks }
+import ./risks { Caution, Rank, Risk, Risks }
+import ./safety
+
+// A drawn grid has at most two of a fragment's neighbors in its rack, so with this many working
+// nodes there, the fragment can always return.
+const nodes_for_return = 3
 
 // One input of a repair: a member of the line, and the node that holds it.
 pub data Source { position: Size, node: NodeId }
@@ -89,6 +94,32 @@ pub spec fn Planner.has_no_home_for(self, cell: Cell, layout: Layout) -> Bool {
   }
 }
 
+// Whether each of that many racks has enough working nodes, counting spares.
+pub fn Planner.has_room_to_return(self, racks: Size) -> Bool {
+  @working.size == racks and @working.all((_, nodes) => nodes.size >= nodes_for_return)
+}
+
+// Takes a grid that was drawn for safety, when every rack has room for its fragments to return.
+// Finds by a trial how much caution with spares it takes for the grid to end up rack-safe.
+pub fn Planner.caution_for(edit self, first: Layout, failed: Set<NodeId>) -> Caution {
+  claim identical(@working, old @working)
+
+  var trial = copy first
+  trial.lose(failed)
+  repairs = @plan(edit trial, Risks.new(first, failed, :safe_spares))
+  for repair in repairs { @add_load(repair, -1) }  // The trial's work won't be done.
+
+  match safety.assess(trial) {
+    :unrecoverable => :any_spare  // No choice of homes would make it safe.
+    :rack_safe => :safe_spares
+    :exposed(_) => {
+      crowded =
+        @spare_counts.filter((rack, spares) => @working[rack].size - spares < nodes_for_return)
+      :room_to_return(Set.of(crowded.keys()))
+    }
+  }
+}
+
 // Plans every repair that it can in one grid, and records the new homes in the layout. Each repair
 // is listed after those that it needs. Given the grid's risks, it chooses homes for safety.
 pub fn Planner.plan(edit self, edit layout: Layout, take risks: Risks? = none) -> List<Repair> {
@@ -166,7 +197,7 @@ fn Planner.plan_stage(
     repair = @cheapest_repair(layout, target, routes, needed, risk, stage) else continue
     layout.place(target, repair.home)
     if edit risks is some(known) { known.add(target, repair.home.rack) }
-    @add_load(repair)
+    @add_load(repair, 1)
     repairs.push(repair)
   }
 
@@ -249,13 +280,13 @@ fn Planner.cheapest_repair(
   best
 }
 
-fn Planner.add_load(edit self, repair: Repair) {
+fn Planner.add_load(edit self, repair: Repair, times: Int) {
   claim identical(@working, old @working)
 
-  @node_load.increment(repair.home)
+  @node_load.get_or_insert(repair.home, 0) += times
   for rack in repair.remote_racks() {
-    @link_load.increment(rack)
-    @link_load.increment(repair.home.rack)
+    @link_load.get_or_insert(rack, 0) += times
+    @link_load.get_or_insert(repair.home.rack, 0) += times
   }
 }
 

@@ -7,8 +7,19 @@ import ./cluster { NodeId }
 import ./grid { Axis, Cell, Line }
 import ./layout { Layout }
 
+// Which spares are a fragment's first choice of home.
+pub type Caution =
+  | any_spare
+  | safe_spares  // Those whose racks would be safe.
+
+  // Those that leave every fragment a safe way back to its former rack. The crowded racks need
+  // their spares to make up three nodes, so another rack's fragment could be in the way there.
+  | room_to_return(crowded: Set<Size>)
+
 pub type Risks {
-  first: Layout,                                // Before the failures.
+  first: Layout,  // Before the failures.
+  caution: Caution,
+  awaited: Map<Cell, Size> = Map(),  // Each crowded rack's fragments that have no home yet.
   numbers: Map<Line, Map<Size, Size>> = Map(),  // A number for each line, in each rack that has it.
   count: Size = 0,
   joined: UnionFind = UnionFind.new(),
@@ -16,27 +27,49 @@ pub type Risks {
 }
 
 // What one fragment has to consider. By default, no rack is better than another.
-pub data Risk { unsafe_racks: Set<Size> = Set(), former_rack: Size? = none }
+pub data Risk {
+  unsafe_racks: Set<Size> = Set(),
+  former_rack: Size? = none,
+  spare_must_be_safe: Bool = false,
+}
 
-// Whether the home's rack would be unsafe, whether the fragment would be new to it, and whether the
-// home isn't a spare. Lower is better.
+// Whether the home is other than a spare that comes first, whether its rack would be unsafe, and
+// whether the fragment would be new to that rack. Lower is better.
 pub type Rank = (Bool, Bool, Bool)
 
 pub fn Risk.rank(self, rack: Size, is_spare: Bool) -> Rank {
-  (@unsafe_racks.has(rack), @former_rack != rack, not is_spare)
+  is_unsafe = @unsafe_racks.has(rack)
+  comes_first = is_spare and not (is_unsafe and @spare_must_be_safe)
+  (not comes_first, is_unsafe, @former_rack != rack)
 }
 
-pub fn Risks.new(first: Layout, failed: Set<NodeId>) -> Risks {
-  var risks = Risks { first }
+pub fn Risks.new(first: Layout, failed: Set<NodeId>, caution: Caution = :any_spare) -> Risks {
+  var risks = Risks { first, caution }
   for cell in first.shape.cells(first.grid) {
-    if first.home(cell) is some(node) and not failed.has(node) { risks.add(cell, node.rack) }
+    node = first.home(cell) else continue
+    if not failed.has(node) {
+      risks.join(cell, node.rack)
+    } else if caution is :room_to_return(crowded) {
+      risks.join(cell, node.rack)  // Its place is kept, as if it had never left.
+      if crowded.has(node.rack) { risks.awaited[cell] = node.rack }
+    }
   }
 
   risks
 }
 
-// Records that the rack has this fragment, or is going to.
+// Records that a lost fragment is going to this rack.
 pub fn Risks.add(edit self, cell: Cell, rack: Size) {
+  @awaited.swap_remove(cell)
+  if @kept_place(cell) != rack { @join(cell, rack) }
+}
+
+// Returns the rack that already counts this lost fragment as its own, if there is one.
+fn Risks.kept_place(self, cell: Cell) -> Size? {
+  if @caution is :room_to_return(_) { @first.home(cell)?.rack } else { none }
+}
+
+fn Risks.join(edit self, cell: Cell, rack: Size) {
   row = @number(cell, :row, rack)
   column = @number(cell, :column, rack)
   if not @joined.union(row, column) { @with_rings.add(rack) }
@@ -62,5 +95,14 @@ pub fn Risks.of(edit self, cell: Cell) -> Risk {
     }
   }
 
-  Risk { unsafe_racks, former_rack: @first.home(cell)?.rack }
+  for other, rack in @awaited {
+    if other.row == cell.row or other.column == cell.column { unsafe_racks.add(rack) }
+  }
+
+  if @kept_place(cell) is some(rack) { unsafe_racks.swap_remove(rack) }
+  Risk {
+    unsafe_racks,
+    former_rack: @first.home(cell)?.rack,
+    spare_must_be_safe: @caution is not :any_spare,
+  }
 }
