@@ -34,7 +34,10 @@ pub data Drill {
   where spares.all(id => id.slot >= cluster.nodes_per_rack and not failed.has(id)),
     if given is some(layouts) {
       layouts.size == grid_count and every grid, each in layouts {
-        each.grid == grid and each.shape == shape and each.is_whole()
+        each.grid == grid
+          and each.shape == shape
+          and each.is_whole()
+          and each.uses_slots_below(cluster.nodes_per_rack)
       }
     }
 
@@ -171,6 +174,21 @@ pub fn Drill.run(self) -> Outcome {
     }
   }
 
+  // No fragment starts out on a spare. A spare ends up with just the fragments that are reported as
+  // restored to it, and those are the ones that are counted.
+  claim every cell: Cell {
+    if result.first.home(cell) is some(id) { not @spares.has(id) }
+  }
+
+  claim every id in @spares {
+    every cell: Cell {
+      is_on_disk(result.nodes, id, cell)
+        == result.restored.any(repair => repair.target == cell and repair.home == id)
+    }
+  }
+
+  claim result.on_spares == result.restored.count(repair => @spares.has(repair.home))
+
   var rng = rng_for(@seed, :contents)
   original = backup.generate(@shape, @fragment_size, @grid_count, edit rng)
   var plan = @plan()
@@ -219,6 +237,10 @@ fn Drill.plan(self) -> Plan {
   claim every id: NodeId { result.holdings.has(id) == @is_working(id) }
   claim result.first.covers(@grid_count, @shape) and result.last().covers(@grid_count, @shape)
   claim every cell: Cell { (result.first.home(cell) is not none) == @has(cell) }
+  claim every cell: Cell {
+    if result.first.home(cell) is some(id) { not @spares.has(id) }
+  }
+
   claim result.records_failures(@failed)
   claim result.has_sound_repairs()
   claim result.explains_losses()
@@ -244,6 +266,10 @@ fn Drill.plan(self) -> Plan {
     invariant plan.first.covers(grid, @shape) and plan.last().covers(grid, @shape)
     invariant every cell: Cell {
       (plan.first.home(cell) is not none) == (cell.grid < grid and @shape.has(cell))
+    }
+
+    invariant every cell: Cell {
+      if plan.first.home(cell) is some(id) { not @spares.has(id) }
     }
 
     invariant plan.records_failures(@failed)
@@ -274,6 +300,7 @@ fn Drill.working_nodes(self) -> List<NodeId> {
 fn Drill.first_layout(self, grid: Size, edit rng: random.Rng) -> Layout {
   claim result.grid == grid and result.shape == @shape
   claim every cell: Cell { not result.lacks(cell) }
+  claim result.uses_slots_below(@cluster.nodes_per_rack)
   claim if @given is some(layouts) { result == layouts[grid] }
   claim if @draws_for_safety() {
     every rack: Size { safety.has_no_deadlock_in(result, rack) }

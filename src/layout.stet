@@ -177,6 +177,10 @@ pub spec fn Layout.extends(self, earlier: Layout) -> Bool {
 
 pub fn Layout.is_whole(self) -> Bool { @homes.all(row => row.all(home => home is not none)) }
 
+pub fn Layout.uses_slots_below(self, limit: Size) -> Bool {
+  @homes.all(row => row.all(home => if home is some(node) { node.slot < limit } else { true }))
+}
+
 pub fn Layout.lost(self) -> List<Cell> {
   claim every cell: Cell { result.has(cell) == @lacks(cell) }
   claim result.all_distinct(cell => cell)

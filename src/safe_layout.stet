@@ -32,6 +32,7 @@ pub fn draw(grid: Size, shape: Shape, cluster: Cluster, edit rng: random.Rng) ->
   require cluster.racks >= racks_needed(shape)
   claim result.grid == grid and result.shape == shape
   claim every cell: Cell { not result.lacks(cell) }
+  claim result.uses_slots_below(cluster.nodes_per_rack)
   claim every rack: Size { has_no_deadlock_in(result, rack) }
 
   // A rack of one node never has two fragments of a line, so any layout is safe.
@@ -63,6 +64,8 @@ pub fn draw(grid: Size, shape: Shape, cluster: Cluster, edit rng: random.Rng) ->
         and every column, node in nodes { node.rack == ring.rack(Cell { grid, row: done, column }) }
     }
 
+    invariant draft.rows.all(nodes => nodes.all(node => node.slot < cluster.nodes_per_rack))
+
     nodes = List.filled_by(shape.columns, column => {
       NodeId { rack: ring.rack(Cell { grid, row, column }), slot: slots[row][column] }
     })
@@ -87,9 +90,15 @@ pub fn draw(grid: Size, shape: Shape, cluster: Cluster, edit rng: random.Rng) ->
 // Deals each staircase to its rack's nodes in turn, starting from any of them. That keeps their
 // shares even, and neighbors apart. Returns each cell's slot, by row and column.
 fn deal(ring: Ring, shape: Shape, nodes_per_rack: Size, edit rng: random.Rng) -> List<List<Size>> {
+  require nodes_per_rack > 0
+  claim result.all(row => row.all(slot => slot < nodes_per_rack))
+
   var slots = List.filled(shape.rows, List.filled(shape.columns, Size(0)))
   var next_slots = Map<Size, Size>()
   for cell in shape.cells(0).sorted_by(cell => ring.step(cell)) {
+    invariant slots.all(row => row.all(slot => slot < nodes_per_rack))
+    invariant every _, slot in next_slots { slot < nodes_per_rack }
+
     edit next = next_slots.get_or_insert_by(ring.rack(cell), () => Size(rng.below(nodes_per_rack)))
     slots[cell.row][cell.column] = next
     next = (next + 1) % nodes_per_rack
