@@ -54,7 +54,7 @@ A run holds two copies of the data in memory, about 280 bytes more for each frag
 `--fail r1` makes 85 of the default 100 grids unrecoverable, and with `--rack-safe` they're all restored. That option does three things:
 
 - It draws a rack-safe layout from the seed. That takes more racks than half the longest line, parity included, which is 4 by default.
-- It chooses homes for safety. It first prefers a rack whose fragments of the grid could all be rebuilt if they alone were lost, and then the rack that the fragment was in. No repair is dropped or put off for that.
+- It chooses homes for safety. Apart from spares, it first prefers a rack whose fragments of the grid could all be rebuilt if they alone were lost, and then the rack that the fragment was in. No repair is dropped or put off for that.
 - It ends the output with a line for each grid that's left exposed, such as `grid 2 is exposed to: r0 r1`. Those don't change the exit code.
 
 `--layout FILE` starts from your own layout, in place of a drawn one. Each line is a row of node names with parity last, separated by spaces or tabs. A grid's parity row comes last, and blank lines separate the grids. This is one grid with 2 by 2 fragments of data:
@@ -67,9 +67,29 @@ The file sets the grids' number and shape, so `--grids`, `--rows` and `--columns
 
     tmp/main --layout layout.txt --rack-safe --fail-random 0
 
+## Rebuilding onto a spare
+
+`--spare RACK` plugs an empty node into that rack after the disks fail, so it works even if the rest of its rack doesn't. It takes the rack's next number, which is `r0n6` here, and the option can be repeated.
+
+    tmp/main --fail r0n0 --spare r0
+
+    Failed disks     r0n0
+    Lost             200 fragments, 819,200 bytes
+    Restored         200 fragments, 819,200 bytes
+      on spares      200 fragments, 819,200 bytes
+    ...
+
+Neither `--fail` nor a layout file can name a spare. A spare is the first choice of home for each rebuilt fragment, even if that sends more between racks. It's passed over only in these cases:
+
+- The spare already has a fragment from the same row or column.
+- In a small cluster, another repair couldn't be housed without the spare.
+- `--rack-safe` drew the grid, it can be wholly restored, and every rack has three working nodes, counting spares. Such a grid has to end up rack-safe, so a spare may take only some of the fragments from other racks.
+
+Otherwise a spare comes before safety, even with `--rack-safe`. It's safest in the failed disk's own rack.
+
 ## What's proved
 
-These hold for any cluster, grid and set of failed disks, and whichever messages are lost, repeated, late or out of order. The numbers are those of the rules in NOTES.md. Most of the claims are on `Drill.run` and in src/simulation.stet.
+These hold for any cluster, grid, spares and set of failed disks, and whichever messages are lost, repeated, late or out of order. The numbers are those of the rules in NOTES.md. Most of the claims are on `Drill.run` and in src/simulation.stet.
 
 1. **Every fragment on every disk matches the original byte for byte.** This covers making the parity, combining pieces, the nodes' rules and the loop that delivers their messages.
 2. **A repair is ordered only when all its inputs exist.** The order names every other fragment in the line, and each is on the disk of the node that's named, both when the order is sent and when it arrives. The coordinator's records start with every lost fragment, and never get ahead of the disks.
@@ -84,9 +104,13 @@ Of the rules about racks:
 - **Rule 9: each grid is judged rack-safe, exposed or unrecoverable exactly when it is,** and an exposed one has just the right racks listed. That goes by the first layout before the failures, and by what's really on the disks at the end.
 - **Rule 10, first half: a grid that `--rack-safe` draws survives the loss of any one rack,** in that some order of repairs would bring all of it back. That it's safe again after a repair is only tested.
 
+Of the rules about spares:
+
+- **Rule 13: no fragment starts out on a spare, and a spare ends up with just the fragments that are reported as restored to it.** The count for "on spares" is of just those.
+
 A run also stops before its time limit only when no message is on its way, and no node has any work in hand.
 
-The proofs begin once the options and any layout file have been read. They end at the drill's outcome, before it's counted up, put into words or turned into an exit code. They're about runs that return, so they don't rule out a panic, and they don't say that any repair finishes.
+The proofs begin once the options and any layout file have been read. They end at the drill's outcome, before it's put into words, turned into an exit code or counted up, apart from that one count. They're about runs that return, so they don't rule out a panic, and they don't say that any repair finishes.
 
 ## What's checked at run time
 
@@ -98,10 +122,12 @@ A run panics if a helper is asked for a fragment that it doesn't have, if a piec
 - On a sound network no question is repeated, so a repair sends just one piece out of each other rack that it reads. That's tried on lines of up to 20 fragments, in up to 12 racks.
 - Each repair is in the earliest stage that it could be, so none waits on itself. This and rule 4 are compared with a model on random damage to grids of up to 9 by 9, and on chains of up to 36 repairs. Another model checks rule 4 on all 4,096 ways to damage a grid of 3 by 4.
 - Rule 8: a grid is short of homes only if no choice of homes would do. That's compared with trying every choice, on grids of up to 6 by 6, with and without `--rack-safe`.
-- Rule 10, second half: with three working nodes in every rack, a drawn grid is rack-safe again once it's wholly restored. That's tried on grids of up to 9 by 9, in the fewest racks and in one more.
-- Rule 11: safety changes neither the repairs nor their stages. Each home is the safest that leaves room for the other repairs, which is compared with trying every choice.
+- Rule 10, second half: with three working nodes in every rack, a drawn grid is rack-safe again once it's wholly restored. That's tried on grids of up to 9 by 9, in the fewest racks and in one more, with spares and without.
+- Rule 11: safety changes neither the repairs nor their stages. Without spares, each home is the safest that leaves room for the other repairs, which is compared with trying every choice.
+- Rule 12: random drills have the same layout and lose the same fragments with their spares as without.
+- A spare is the first choice of home, and the cheapest spare is chosen. In a small cluster it's passed over only if it would cost a repair, and preferring it changes neither the repairs nor their stages. The homes are compared with trying every choice. A drawn grid's plan is the same as with spares always first, unless that would leave it exposed.
 - A drawn layout has at most two fragments of a line in a rack, and even shares within each rack, for every shape up to 11 by 11. That it favors no node is tested on 6,000 grids.
-- Where no homes need to be reserved, the line and the home send the least between racks, among the safest if `--rack-safe` is given. That is compared with trying them all. The other preferences have examples.
+- Where there are no spares and no homes need to be reserved, the line and the home send the least between racks, among the safest if `--rack-safe` is given. That is compared with trying them all. The other preferences have examples.
 - The network's faults, the traffic counts, the report's words and figures, the options, reading a layout file and the exit codes.
 
 ## Where things are
@@ -111,7 +137,7 @@ A run panics if a helper is asked for a fragment that it doesn't have, if a piec
 | grid, parity, backup | The grids and their parity |
 | cluster, layout | The nodes, and which one holds what |
 | layout_file, safe_layout | The layouts that `--layout` reads and `--rack-safe` draws |
-| safety, risks | Which racks a grid is exposed to, and which are safe for a repair |
+| safety, risks | Which racks a grid is exposed to, which are safe for a repair, and when a spare gives way to that |
 | planner, losses | The repairs, and the reasons why some fragments have none |
 | reservations, matching | The homes that a small cluster has to keep for later repairs |
 | piece, messages, node, coordinator | The protocol, which has no clock or network of its own |
