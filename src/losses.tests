@@ -252,6 +252,7 @@ test "that's so when many fragments of a line compete for a few nodes" (
 test "in a small cluster, a spare is passed over only if it would cost a repair" (
   rows: SmallSide,
   columns: SmallSide,
+  rack_safe: Bool,
   seed: u16,
 ) {
   var rng = random.new(seed)
@@ -262,11 +263,12 @@ test "in a small cluster, a spare is passed over only if it would cost a repair"
     var working = cluster.nodes().filter(id => not failed.has(id)) + spares
     rng.shuffle(edit working)
     var now = layout.scatter(0, Shape { rows, columns }, cluster, edit rng)
+    risks: Risks? = if rack_safe { Risks.new(now, failed) } else { none }
     now.lose(failed)
 
     var unaware = Planner.new(working), as_any_node = copy now
     var planner = Planner.new(working, Set.of(spares)), planned = copy now
-    repairs = planner.plan(edit planned)
+    repairs = planner.plan(edit planned, risks)
     expect repairs.map(each => (each.target, each.stage))
       == unaware.plan(edit as_any_node).map(each => (each.target, each.stage))
 
