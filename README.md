@@ -92,25 +92,31 @@ Otherwise a spare comes before safety, even with `--rack-safe`. It's safest in t
 These hold for any cluster, grid, spares and set of failed disks, and whichever messages are lost, repeated, late or out of order. The numbers are those of the rules in NOTES.md. Most of the claims are on `Drill.run` and in src/simulation.stet.
 
 1. **Every fragment on every disk matches the original byte for byte.** This covers making the parity, combining pieces, the nodes' rules and the loop that delivers their messages.
-2. **A repair is ordered only when all its inputs exist.** The order names every other fragment in the line, and each is on the disk of the node that's named, both when the order is sent and when it arrives. The coordinator's records start with every lost fragment, and never get ahead of the disks.
+2. **A repair is ordered only when all its inputs exist.** The order names every other fragment in the line, and each is on the disk of the node that's named, both when the order is sent and when it arrives.
 3. **No node is given two fragments from the same row or column,** counting the survivors, the rebuilt fragments and the orders that it's still working on.
-4. **A fragment is called unrecoverable only if no order of row and column repairs would bring it back.** With as many working nodes as a row and a column have cells between them, every other lost fragment has a repair planned. With fewer, the planner leaves a fragment only if, given the homes that it has chosen, neither line is ready or no working node may take it.
+4. **A fragment is called unrecoverable only if no order of row and column repairs would bring it back.** Every other lost fragment has a repair planned, if there are as many working nodes as a row and a column have cells between them, which is 13 by default. With fewer, a fragment is left out only if its row and its column each still lack another, or every working node already has one from that row or column. That no other choice of homes would have made room (rule 8) is only tested.
 5. **What's reported as restored was lost, is on a working disk, and is listed once.** Every other lost fragment is reported as out of time, short of homes or unrecoverable.
-6. **Each time that a node asks for a repair's pieces, it asks any other rack for at most one,** and asks a helper only for what's in the helper's own rack. The rest of this rule is only tested.
+6. **On a network with no faults, a repair sends at most one piece out of each rack.** Only the asking is proved: each time that a node asks for a repair's pieces, it asks any other rack for at most one, and asks a helper only for what's in the helper's own rack. That each rack is then asked once, and answers once, is only tested.
 7. **Just the fragments on the failed disks are lost, and the others stay where they were.** A drill counts as complete only if every fragment of every grid is on a working disk.
 
 Of the rules about racks:
 
 - **Rule 9: each grid is judged rack-safe, exposed or unrecoverable exactly when it is,** and an exposed one has just the right racks listed. That goes by the first layout before the failures, and by what's really on the disks at the end.
-- **Rule 10, first half: a grid that `--rack-safe` draws survives the loss of any one rack,** in that some order of repairs would bring all of it back. That it's safe again after a repair is only tested.
+- **Rule 10: a grid that `--rack-safe` draws survives the loss of any one rack.** It should also be rack-safe again once it's wholly restored, if every rack still has three working nodes, but that's only tested.
+
+Both are about parity alone: what's left is enough to work out every lost fragment. They don't say that there are enough nodes to put those fragments on. With `--rack-safe --nodes-per-rack 2`, all 100 grids are rack-safe, yet `--fail r1` leaves every lost fragment short of a home.
 
 Of the rules about spares:
 
-- **Rule 13: no fragment starts out on a spare, and a spare ends up with just the fragments that are reported as restored to it.** The count for "on spares" is of just those.
+- **Rule 13: no fragment starts out on a spare, and a spare ends up with just the fragments that are reported as restored to it.** "On spares" counts just those. That a spare is the first choice of home, and that spares change neither the first layout nor the failures (rule 12), is only tested.
 
 A run also stops before its time limit only when no message is on its way, and no node has any work in hand.
 
-The proofs begin once the options and any layout file have been read. They end at the drill's outcome, before it's put into words, turned into an exit code or counted up, apart from that one count. They're about runs that return, so they don't rule out a panic, and they don't say that any repair finishes.
+The proofs leave out three things:
+
+- **The input:** reading the options and any layout file, and working out from them which disks fail and where the spares go.
+- **The output:** the printed report and the exit code. That includes the report's totals, such as the number of rack-safe grids, apart from the counts of lost fragments and of those on spares.
+- **Finishing:** they don't rule out a panic, and they don't say that any repair finishes.
 
 ## What's checked at run time
 
@@ -145,4 +151,4 @@ A run panics if a helper is asked for a fragment that it doesn't have, if a piec
 | drill, report, main | The command |
 | placement, proofs/ | Definitions and lemmas that only the proofs use |
 
-NOTES.md has the open questions about the spec, and the rules that it leaves out.
+NOTES.md has the open questions about the spec, and the rules that it leaves out. REVIEWS.md has what reviewers tried and found.
