@@ -346,3 +346,84 @@ test "another rack's fragment isn't put on a spare that a later one needs for it
   failed = [node(0, 1), node(1, 0), node(2, 1), node(2, 3)]
   expect_safe_again(Drill { ..tight_drill(5, 4, failed, spare_rack: 2), seed: 3758 })
 }
+
+// A slow model of a random layout. Each cell gets any node that its row and column don't have yet,
+// and it starts again if there's none.
+fn drawn_cell_by_cell(shape: Shape, cluster: Cluster, edit rng: random.Rng) -> Layout {
+  var homes = Layout.empty(0, shape)
+  for cell in shape.cells(0) {
+    taken = homes.ruled_out(cell)
+    home = rng.choice(cluster.nodes().filter(id => not taken.has(id)))
+      else return drawn_cell_by_cell(shape, cluster, edit rng)
+
+    homes.place(cell, home)
+  }
+
+  homes
+}
+
+// Returns how many of the grids are made unrecoverable by each set of that many disks.
+fn costs_of_failures(grids: [Layout], cluster: Cluster, count: Size) -> List<Int> {
+  nodes = cluster.nodes()
+  var sets: List<List<Size>> = [[]]
+  for _ in 0..count {
+    sets = sets.flat_map(set => {
+      List
+        .filled_by(nodes.size, at => at)
+        .filter(at => set.all(earlier => earlier < at))
+        .map(at => set + [at])
+    })
+  }
+
+  var costs = List.filled(sets.size, 0)
+  for grid in grids {
+    cells = grid.shape.cells(0)
+    held = nodes.map(id => cells.filter(cell => grid.home(cell) == id))
+    for at, set in sets {
+      if not losses.can_rebuild(set.flat_map(disk => held[disk]), grid.shape) { costs[at] += 1 }
+    }
+  }
+
+  costs
+}
+
+fn Drill.first_layouts(self) -> List<Layout> {
+  var rng = rng_for(@seed, :placement)
+  List.filled_by(@grid_count, grid => @first_layout(grid, edit rng))
+}
+
+// A pattern can hide in a cluster of one size and show in another, so these have odd, even and
+// prime sizes, down to the fewest nodes that the grid takes.
+test "any failed disks cost about as many grids as any others would, in a random layout" {
+  (racks, nodes_per_rack, rack_safe) = each(
+    (5, 1, false),
+    (2, 3, false),
+    (1, 7, false),
+    (4, 2, false),
+    (3, 3, false),
+    (7, 1, true),
+    (8, 1, true),
+  )
+  cluster = Cluster { racks, nodes_per_rack }
+  shape = each(Shape { rows: 4, columns: 4 }, Shape { rows: 2, columns: 5 })
+  grids = Drill { ..default_drill(), cluster, shape, grid_count: 2000, rack_safe }.first_layouts()
+  var rng = random.new(1)
+  model = List.filled_by(grids.size, _ => drawn_cell_by_cell(shape, cluster, edit rng))
+  for count in 2..=3 {
+    usual = costs_of_failures(model, cluster, count)
+    mean = usual.sum() / usual.size
+
+    // The standard deviation is at most the square root of the mean.
+    for cost in costs_of_failures(grids, cluster, count) {
+      expect (cost - mean).abs() <= 4 * mean.isqrt()
+    }
+  }
+}
+
+test "each pair of the 24 default disks costs 10 to 65 of 10,000 grids" {
+  set_time_limit(120s)
+  drill = Drill { ..default_drill(), grid_count: 10_000 }
+  costs = costs_of_failures(drill.first_layouts(), drill.cluster, 2)
+  expect costs.size == 276
+  for cost in costs { expect 10 <= cost <= 65 }
+}
