@@ -17,6 +17,7 @@
 11. No repair is dropped or put off for safety.
 12. Spares never change the first layout, or which disks fail.
 13. A spare holds nothing but rebuilt fragments, and "on spares" counts just what's really on the spares.
+14. The default layout favors no disk, and no pair of disks. Over many grids, any set of failed disks costs about as many as any other of that size. That's so for `--rack-safe` with one node in each rack too.
 
 ## Other rules
 - The parity row and the parity column share a parity fragment of their own, in the corner.
@@ -26,8 +27,8 @@
 - A failed disk takes its node out of service. It's given no new fragments.
 - Parity fragments are rebuilt like any other, and count toward the bytes lost and restored.
 - An unrecoverable grid still gets every repair that's possible in it.
-- Without `--layout` or `--rack-safe`, the first layout is random, and keeps a line's fragments on different nodes, but not in different racks. So losing a rack can make grids unrecoverable. A cluster with fewer nodes than the longest line is refused.
-- A layout that `--rack-safe` draws varies from grid to grid, and favors no rack or node. A rack holds at most two fragments of a line, and its nodes' shares of a grid differ by at most one.
+- Without `--layout` or `--rack-safe`, the first layout is drawn cell by cell at random, and keeps a line's fragments on different nodes, but not in different racks. So losing a rack can make grids unrecoverable. A cluster with fewer nodes than the longest line is refused.
+- A layout that `--rack-safe` draws varies from grid to grid, and favors no single rack or node. A rack holds at most two fragments of a line, and its nodes' shares of a grid differ by at most one.
 - With one node in each rack, `--rack-safe` still takes as many nodes as the longest line. If a cluster is short of both racks and nodes, the refusal names the racks.
 - Exposure is about parity alone. A grid that would only be short of homes after losing a rack isn't exposed to it.
 - A layout file names each node just as the report does, so `r01n0` is refused. Its lines may end in CR LF, and one with only spaces and tabs is blank. The first fault is the one that's reported, and a grid's height is judged after its rows.

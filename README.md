@@ -12,23 +12,24 @@ Data is stored as grids of fragments, and each row and column has a parity fragm
 That backs up 100 grids of 6 by 6 fragments, plus parity, on 4 racks of 6 nodes, and fails 3 disks:
 
     Failed disks     r1n4 r1n5 r2n5
-    Lost             620 fragments, 2,539,520 bytes
-    Restored         602 fragments, 2,465,792 bytes
-    Chained repairs  125, in chains of up to 4
-    Unrecoverable    18 fragments, 73,728 bytes in 3 grids
+    Lost             640 fragments, 2,621,440 bytes
+    Restored         622 fragments, 2,547,712 bytes
+    Chained repairs  134, in chains of up to 4
+    Unrecoverable    18 fragments, 73,728 bytes in 4 grids
     Rack-safe grids  0 before, 0 after
-    Worst rack       r0, 89 grids
+    Worst rack       r0, 83 grids
 
-    Within racks       11,665,408 bytes
-    Between racks      6,852,608 bytes
-      as planned       5,808,128 bytes
-      if not combined  10,530,816 bytes
-    Busiest link       r3, 3,436,544 bytes
-    Messages           11,444 sent, 574 lost, 562 duplicated, 548 late
+    Within racks       12,177,408 bytes
+    Between racks      7,024,640 bytes
+      as planned       5,935,104 bytes
+      if not combined  10,866,688 bytes
+    Busiest link       r0, 3,543,040 bytes
+    Messages           11,825 sent, 589 lost, 577 duplicated, 565 late
 
-    grid 6 is unrecoverable: (1,2) (1,6) (2,0) (2,6) (4,0) (4,2)
-    grid 40 is unrecoverable: (4,0) (4,1) (5,1) (5,5) (6,0) (6,5)
-    grid 69 is unrecoverable: (0,0) (0,4) (2,2) (2,4) (3,0) (3,2)
+    grid 1 is unrecoverable: (5,2) (5,4) (6,2) (6,4)
+    grid 47 is unrecoverable: (4,4) (4,6) (5,4) (5,6)
+    grid 78 is unrecoverable: (2,5) (2,6) (5,1) (5,6) (6,1) (6,5)
+    grid 93 is unrecoverable: (2,2) (2,6) (4,2) (4,6)
 
 Cells are `(row,column)`, from 0, and `r1n4` is node 4 of rack 1. "As planned" is what would cross between racks if nothing had to be sent again, and "if not combined" is the same plan with each fragment sent by itself.
 
@@ -36,13 +37,13 @@ A grid is *exposed* to a rack if it isn't unrecoverable, but would be if that ra
 
 This fails a whole rack, and lists the repairs. Those in stage 2 read what stage 1 rebuilt.
 
-    tmp/main --grids 1 --rows 3 --columns 3 --racks 3 --nodes-per-rack 4 --fail r1 --plan --seed 1
+    tmp/main --grids 1 --rows 3 --columns 3 --racks 3 --nodes-per-rack 4 --fail r1 --plan --seed 4
 
-    grid 0 stage 1: (0,2) to r0n3 by row from r2n1 r0n0 r0n2
-    grid 0 stage 1: (1,1) to r0n1 by row from r0n3 r2n2 r2n0
-    grid 0 stage 1: (3,0) to r0n0 by row from r2n1 r0n1 r2n3
-    grid 0 stage 2: (2,0) to r0n2 by column from r2n1 r0n3 r0n0
-    grid 0 stage 2: (2,1) to r2n0 by column from r0n0 r0n1 r2n1
+    grid 0 stage 1: (0,0) to r0n2 by column from r2n0 r2n1 r0n0
+    grid 0 stage 1: (0,2) to r2n0 by column from r0n0 r0n3 r2n1
+    grid 0 stage 1: (1,3) to r0n3 by column from r0n1 r0n0 r0n2
+    grid 0 stage 1: (2,1) to r2n2 by row from r2n1 r0n3 r0n0
+    grid 0 stage 2: (0,1) to r0n0 by row from r0n2 r2n0 r0n1
     ...
 
 `--help` lists the options, such as `--loss`, `--duplicate` and `--late` for the network's faults. The exit code is 0 if everything was restored, 1 if not, 2 for a wrong option or layout, 3 if the report couldn't be written, and 102 if memory ran out.
@@ -51,11 +52,13 @@ A run holds two copies of the data in memory, about 280 bytes more for each frag
 
 ## Surviving the loss of a rack
 
-`--fail r1` makes 85 of the default 100 grids unrecoverable, and with `--rack-safe` they're all restored. That option does three things:
+`--fail r1` makes 69 of the default 100 grids unrecoverable, and with `--rack-safe` they're all restored. That option does three things:
 
 - It draws a rack-safe layout from the seed. That takes more racks than half the longest line, parity included, which is 4 by default.
 - It chooses homes for safety. Apart from spares, it first prefers a rack whose fragments of the grid could all be rebuilt if they alone were lost, and then the rack that the fragment was in. No repair is dropped or put off for that.
 - It ends the output with a line for each grid that's left exposed, such as `grid 2 is exposed to: r0 r1`. Those don't change the exit code.
+
+The default layout favors no disk and no set of disks, so over many grids it makes no difference which ones fail. The same goes for `--rack-safe` with one node in each rack. **The other layouts that `--rack-safe` draws follow a pattern between racks,** so their answers can depend on which racks the failed disks are in. Only `--layout` tells you about your own cluster.
 
 `--layout FILE` starts from your own layout, in place of a drawn one. Each line is a row of node names with parity last, separated by spaces or tabs. A grid's parity row comes last, and blank lines separate the grids. This is one grid with 2 by 2 fragments of data:
 
@@ -74,9 +77,9 @@ The file sets the grids' number and shape, so `--grids`, `--rows` and `--columns
     tmp/main --fail r0n0 --spare r0
 
     Failed disks     r0n0
-    Lost             200 fragments, 819,200 bytes
-    Restored         200 fragments, 819,200 bytes
-      on spares      200 fragments, 819,200 bytes
+    Lost             199 fragments, 815,104 bytes
+    Restored         199 fragments, 815,104 bytes
+      on spares      199 fragments, 815,104 bytes
     ...
 
 Neither `--fail` nor a layout file can name a spare. A spare is the first choice of home for each rebuilt fragment, even if that sends more between racks. It's passed over only in these cases:
@@ -93,7 +96,7 @@ These hold for any cluster, grid, spares and set of failed disks, and whichever 
 
 1. **Every fragment on every disk matches the original byte for byte.** This covers making the parity, combining pieces, the nodes' rules and the loop that delivers their messages.
 2. **A repair is ordered only when all its inputs exist.** The order names every other fragment in the line, and each is on the disk of the node that's named, both when the order is sent and when it arrives.
-3. **No node is given two fragments from the same row or column,** counting the survivors, the rebuilt fragments and the orders that it's still working on.
+3. **No node is given two fragments from the same row or column,** counting the survivors, the rebuilt fragments and the orders that it's still working on. For a first layout that's drawn, the rule is checked on every call.
 4. **A fragment is called unrecoverable only if no order of row and column repairs would bring it back.** Every other lost fragment has a repair planned, if there are as many working nodes as a row and a column have cells between them, which is 13 by default. With fewer, a fragment is left out only if its row and its column each still lack another, or every working node already has one from that row or column. That no other choice of homes would have made room (rule 8) is only tested.
 5. **What's reported as restored was lost, is on a working disk, and is listed once.** Every other lost fragment is reported as out of time, short of homes or unrecoverable.
 6. **On a network with no faults, a repair sends at most one piece out of each rack.** Only the asking is proved: each time that a node asks for a repair's pieces, it asks any other rack for at most one, and asks a helper only for what's in the helper's own rack. That each rack is then asked once, and answers once, is only tested.
@@ -120,7 +123,7 @@ The proofs leave out three things:
 
 ## What's checked at run time
 
-A run panics if a helper is asked for a fragment that it doesn't have, if a piece comes from the wrong line, if a home's finished piece doesn't cover the rest of the line, or if a repair would be reported as out of time while there's time left. It also panics if `--rack-safe` would draw a node twice in a line, or if the reserved homes no longer fit when they're moved to make way for a safer one. Though they're proved, each order is also checked against the disks as it's sent, and the disks are checked for rules 1 and 3 at the end.
+A run panics if a helper is asked for a fragment that it doesn't have, if a piece comes from the wrong line, if a home's finished piece doesn't cover the rest of the line, or if a repair would be reported as out of time while there's time left. It also panics if a node would be drawn twice in a line of a first layout, or if the reserved homes no longer fit when they're moved to make way for a safer one. Though they're proved, each order is also checked against the disks as it's sent, and the disks are checked for rules 1 and 3 at the end.
 
 ## What's only tested
 
@@ -132,7 +135,8 @@ A run panics if a helper is asked for a fragment that it doesn't have, if a piec
 - Rule 11: safety changes neither the repairs nor their stages. Without spares, each home is the safest that leaves room for the other repairs, which is compared with trying every choice.
 - Rule 12: random drills have the same layout and lose the same fragments with their spares as without.
 - A spare is the first choice of home, and the cheapest spare is chosen. In a small cluster it's passed over only if it would cost a repair, and preferring it changes neither the repairs nor their stages. The homes are compared with trying every choice. A drawn grid's plan is the same as with spares always first, unless that would leave it exposed.
-- A drawn layout has at most two fragments of a line in a rack, and even shares within each rack, for every shape up to 11 by 11. That it favors no node is tested on 6,000 grids.
+- Rule 14: each pair of the 24 default disks costs 10 to 65 of 10,000 grids. In clusters of 5 to 9 nodes, every two or three disks cost about what they do in a model that's drawn cell by cell.
+- A layout that `--rack-safe` draws has at most two fragments of a line in a rack, and even shares within each rack, for every shape up to 11 by 11. That it favors no node is tested on 6,000 grids.
 - Where there are no spares and no homes need to be reserved, the line and the home send the least between racks, among the safest if `--rack-safe` is given. That is compared with trying them all. The other preferences have examples.
 - The network's faults, the traffic counts, the report's words and figures, the options, reading a layout file and the exit codes.
 
@@ -142,7 +146,7 @@ A run panics if a helper is asked for a fragment that it doesn't have, if a piec
 |-|-|
 | grid, parity, backup | The grids and their parity |
 | cluster, layout | The nodes, and which one holds what |
-| layout_file, safe_layout | The layouts that `--layout` reads and `--rack-safe` draws |
+| latin, layout_file, safe_layout | The default layout, and those that `--layout` reads and `--rack-safe` draws |
 | safety, risks | Which racks a grid is exposed to, which are safe for a repair, and when a spare gives way to that |
 | planner, losses | The repairs, and the reasons why some fragments have none |
 | reservations, matching | The homes that a small cluster has to keep for later repairs |

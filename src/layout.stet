@@ -4,6 +4,7 @@ part proofs/layout
 import random
 import ./cluster { Cluster, NodeId }
 import ./grid { Axis, Cell, Shape }
+import ./latin
 
 pub type Layout {
   pub readonly grid: Size,
@@ -83,8 +84,7 @@ pub fn Draft.finish(self, grid: Size) -> Layout {
   Layout { grid, shape, homes: @rows.map(row => row.map(node => some(node))) }
 }
 
-// Spreads a grid over the nodes at random. Each row and each column gets an offset of its own, and
-// a cell's node is found by adding its two, so no node comes up twice along a line.
+// Spreads a grid over the nodes at random, favoring no node and no set of nodes.
 pub fn scatter(grid: Size, shape: Shape, cluster: Cluster, edit rng: random.Rng) -> Layout {
   require cluster.size() >= max(shape.rows, shape.columns)
   claim result.grid == grid and result.shape == shape
@@ -95,46 +95,17 @@ pub fn scatter(grid: Size, shape: Shape, cluster: Cluster, edit rng: random.Rng)
     }
   }
 
-  count = cluster.size()
-  row_offsets = distinct_offsets(shape.rows, count, edit rng)
-  column_offsets = distinct_offsets(shape.columns, count, edit rng)
-  var homes = List<List<NodeId?>>()
+  numbers = latin.fill(shape, cluster.size(), edit rng)
+  var draft = Draft.new()
   for row in 0..shape.rows {
-    invariant homes.size == row and homes.all(each => each.size == shape.columns)
-    invariant every done in 0..row {
-      every column in 0..shape.columns {
-        homes[done][column]
-          == cluster.node_at(rotate(row_offsets[done], column_offsets[column], count))
-      }
-    }
+    invariant draft.rows.size == row and draft.rows.all(nodes => nodes.size == shape.columns)
+    invariant draft.rows.all(nodes => nodes.all(node => node.slot < cluster.nodes_per_rack))
 
-    homes.push(List.filled_by(shape.columns, column => {
-      some(cluster.node_at(rotate(row_offsets[row], column_offsets[column], count)))
-    }))
+    nodes = List.filled_by(shape.columns, column => cluster.node_at(numbers[row][column]))
+    draft.add_row(nodes) catch _ { panic("no number comes up twice in a line") }
   }
 
-  Layout { grid, shape, homes }
-}
-
-pub fn distinct_offsets(count: Size, limit: Size, edit rng: random.Rng) -> List<Size> {
-  require count <= limit
-  claim result.size == count and result.all(offset => offset < limit)
-  claim every a in 0..count {
-    every b in 0..a { result[a] != result[b] }
-  }
-
-  var offsets = List<Size>()
-  while offsets.size < count {
-    offset = rng.below(limit)
-    if not offsets.has(offset) { offsets.push(offset) }
-  }
-
-  offsets
-}
-
-// Adds two offsets on a ring.
-pub fn rotate(a: Size, b: Size, ring_size: Size) -> Size {
-  if a + b < ring_size { a + b } else { a + b - ring_size }
+  draft.finish(grid)
 }
 
 pub fn Layout.home(self, cell: Cell) -> NodeId? { @homes[cell.row][cell.column] }

@@ -3,6 +3,20 @@ import server/scenarios { CommandResult, run_command, write_file }
 
 const small = "--grids 1 --rows 3 --columns 3 --racks 3 --nodes-per-rack 3 --fragment-size 10"
 
+// Writes a layout of that size, and returns the options for a drill that fails one of its racks.
+fn small_rack_failure() -> Text {
+  write_file(
+    "small.txt",
+    """
+      r2n0 r0n0 r0n2 r1n0
+      r0n2 r1n2 r2n1 r2n2
+      r1n0 r2n0 r2n2 r0n0
+      r1n1 r2n1 r0n0 r0n1
+      """,
+  )
+  "--layout small.txt --racks 3 --nodes-per-rack 3 --fragment-size 10 --fail r1"
+}
+
 fn with_tool(scene: fn()) { scenarios.run(main, autostart: false, scene) }
 
 fn refusal(message: Str) -> CommandResult {
@@ -34,7 +48,7 @@ test "a rack is rebuilt over a sound network, with just the traffic that was pla
 
     """
   with_tool(() => {
-    expect run_command("{small} --fail r1 --plan --loss 0 --duplicate 0 --late 0")
+    expect run_command("{small_rack_failure()} --plan --loss 0 --duplicate 0 --late 0")
       == CommandResult { stdout }
   })
 }
@@ -45,7 +59,10 @@ test "it exits with 1 for each reason that a fragment can stay lost" with scenar
     for (arguments, line) in [
       ("{tiny} --fail r0", "grid 0 is unrecoverable: (0,0) (0,1) (1,0) (1,1)\n"),
       ("{tiny} --fail r0n0", "Short of homes   2 fragments, 8,192 bytes\n"),
-      ("{small} --fail r1 --loss 100 --time-limit 5s", "Out of time      4 fragments, 40 bytes\n"),
+      (
+        "{small_rack_failure()} --loss 100 --time-limit 5s",
+        "Out of time      4 fragments, 40 bytes\n",
+      ),
     ] {
       result = run_command(arguments)
       expect result.exit_code == 1 and result.stdout.contains(line)
@@ -55,8 +72,17 @@ test "it exits with 1 for each reason that a fragment can stay lost" with scenar
 
 test "a grid is restored on nine working nodes, where the cheapest homes would strand a fragment"
     with scenarios {
+  text = """
+    r2n2 r2n0 r1n1 r0n1 r0n2 r1n3 r1n0
+    r2n1 r1n3 r1n0 r0n0 r0n1 r1n2 r0n3
+    r0n0 r2n2 r1n3 r0n3 r1n0 r2n1 r1n2
+    r1n2 r1n0 r0n1 r2n1 r2n2 r0n3 r0n0
+    r0n1 r2n3 r2n0 r1n0 r1n1 r2n2 r1n3
+    r1n1 r0n3 r0n0 r2n0 r2n1 r0n2 r2n3
+    r0n2 r0n0 r2n1 r1n1 r1n2 r2n3 r2n0
+    """
   with_tool(() => {
-    result = run_command("--grids 1 --racks 3 --nodes-per-rack 4 --seed 4 --fragment-size 10")
+    result = run_layout(text, "--nodes-per-rack 4 --fail r1n2 --fail r2n0 --fail r2n3")
     expect result.stdout.contains("Restored         11 fragments") and result.exit_code == 0
   })
 }

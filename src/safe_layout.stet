@@ -1,16 +1,15 @@
 // Draws a layout that survives the loss of any one rack.
 //
-// As in layout.scatter, a cell's place on a ring is its row's offset plus its column's. Here each
-// rack has two places that are side by side, so it gets at most two cells of a line. In order of
-// their offsets, the rows make those cells into a staircase, which could only close on itself by
-// passing through every row offset. No row gets the last one, so a staircase always has a free end
-// to be repaired from.
+// A cell's place on a ring is its row's offset plus its column's. Each rack has two places that are
+// side by side, so it gets at most two cells of a line. In order of their offsets, the rows make
+// those cells into a staircase, which could only close on itself by passing through every row
+// offset. No row gets the last one, so a staircase always has a free end to be repaired from.
 part proofs/safe_layout
 
 import random
 import ./cluster { Cluster, NodeId }
 import ./grid { Cell, Shape }
-import ./layout { Draft, Layout, distinct_offsets, rotate }
+import ./layout { Draft, Layout }
 import ./losses
 import ./safety { has_no_deadlock_in }
 
@@ -85,6 +84,27 @@ pub fn draw(grid: Size, shape: Shape, cluster: Cluster, edit rng: random.Rng) ->
   }
 
   drawn
+}
+
+fn distinct_offsets(count: Size, limit: Size, edit rng: random.Rng) -> List<Size> {
+  require count <= limit
+  claim result.size == count and result.all(offset => offset < limit)
+  claim every a in 0..count {
+    every b in 0..a { result[a] != result[b] }
+  }
+
+  var offsets = List<Size>()
+  while offsets.size < count {
+    offset = rng.below(limit)
+    if not offsets.has(offset) { offsets.push(offset) }
+  }
+
+  offsets
+}
+
+// Adds two offsets on a ring.
+fn rotate(a: Size, b: Size, ring_size: Size) -> Size {
+  if a + b < ring_size { a + b } else { a + b - ring_size }
 }
 
 // Deals each staircase to its rack's nodes in turn, starting from any of them. That keeps their

@@ -1,6 +1,7 @@
 #!/bin/sh
 # Runs the built program, $PROGRAM, on large drawn layouts and on large layout files.
 set -eu
+. "$(dirname "$0")/layouts.sh"
 
 # Takes the exit code, the counts of rack-safe grids, and the drill.
 expect_safe() {
@@ -11,23 +12,6 @@ expect_safe() {
   timeout 60 "$PROGRAM" --rack-safe --fragment-size 1 "$@" > out || code=$?
   [ "$code" = "$expected" ] || { echo "$*: exit code $code"; exit 1; }
   grep -q "^Rack-safe grids  $counts\$" out || { echo "$*"; grep '^Rack-safe' out; exit 1; }
-}
-
-# Takes the grids, rows, columns, racks and nodes per rack. Each cell is on the next rack along from
-# the one above it, and from the one to its left.
-write_layout() {
-  awk -v grids="$1" -v rows="$2" -v columns="$3" -v racks="$4" -v slots="$5" 'BEGIN {
-    for (grid = 0; grid < grids; grid++) {
-      for (row = 0; row < rows; row++) {
-        for (column = 0; column < columns; column++) {
-          at = (grid + row + column) % (racks * slots)
-          printf "r%dn%d ", at % racks, int(at / racks)
-        }
-        print ""
-      }
-      print ""
-    }
-  }' > layout.txt
 }
 
 expect_safe 0 "10,000 before, 10,000 after" --grids 10000 --fail r0n0

@@ -34,23 +34,24 @@ code=0
 [ "$code" = 1 ]
 diff - out <<'END'
 Failed disks     r1n4 r1n5 r2n5
-Lost             620 fragments, 2,539,520 bytes
-Restored         602 fragments, 2,465,792 bytes
-Chained repairs  125, in chains of up to 4
-Unrecoverable    18 fragments, 73,728 bytes in 3 grids
+Lost             640 fragments, 2,621,440 bytes
+Restored         622 fragments, 2,547,712 bytes
+Chained repairs  134, in chains of up to 4
+Unrecoverable    18 fragments, 73,728 bytes in 4 grids
 Rack-safe grids  0 before, 0 after
-Worst rack       r0, 89 grids
+Worst rack       r0, 83 grids
 
-Within racks       11,665,408 bytes
-Between racks      6,852,608 bytes
-  as planned       5,808,128 bytes
-  if not combined  10,530,816 bytes
-Busiest link       r3, 3,436,544 bytes
-Messages           11,444 sent, 574 lost, 562 duplicated, 548 late
+Within racks       12,177,408 bytes
+Between racks      7,024,640 bytes
+  as planned       5,935,104 bytes
+  if not combined  10,866,688 bytes
+Busiest link       r0, 3,543,040 bytes
+Messages           11,825 sent, 589 lost, 577 duplicated, 565 late
 
-grid 6 is unrecoverable: (1,2) (1,6) (2,0) (2,6) (4,0) (4,2)
-grid 40 is unrecoverable: (4,0) (4,1) (5,1) (5,5) (6,0) (6,5)
-grid 69 is unrecoverable: (0,0) (0,4) (2,2) (2,4) (3,0) (3,2)
+grid 1 is unrecoverable: (5,2) (5,4) (6,2) (6,4)
+grid 47 is unrecoverable: (4,4) (4,6) (5,4) (5,6)
+grid 78 is unrecoverable: (2,5) (2,6) (5,1) (5,6) (6,1) (6,5)
+grid 93 is unrecoverable: (2,2) (2,6) (4,2) (4,6)
 END
 
 # A report that couldn't be written isn't a success.

@@ -1,6 +1,7 @@
 #!/bin/sh
 # Runs the built program, $PROGRAM, on large drills with spares.
 set -eu
+. "$(dirname "$0")/layouts.sh"
 
 # Takes the exit code, a pattern for a line of the report, and the drill.
 expect_line() {
@@ -40,8 +41,9 @@ expect_line 0 'Rack-safe grids  1 before, 1 after' \
   --rack-safe --grids 1 --rows 300 --columns 300 --racks 151 --fail r0n0 --fail r1n0 --spare r1
 
 # Long lines, with too few homes for them, and then with a whole rack of spares.
-for shape in "--rows 6000 --columns 1" "--rows 1 --columns 6000"; do
-  drill="--grids 1 $shape --racks 10 --nodes-per-rack 650 --fail r0"
+for shape in "6001 2" "2 6001"; do
+  write_layout 1 $shape 10 650
+  drill="--layout layout.txt --racks 10 --nodes-per-rack 650 --fail r0"
   expect_line 1 '  on spares  *100 fragments' $drill $(spares 50 r0)
   expect_line 0 '  on spares  *[1-9]' $drill $(spares 650 r0)
   expect_all_on_spares
