@@ -685,3 +685,135 @@ test "a drawn grid holds back from a spare only while every rack has three worki
     }
   })
 }
+
+test "with --rack-safe, a safe home comes before a spare" with scenarios {
+  stdout = """
+    grid 0 stage 1: (0,0) to r0n1 by row from r1n0 r1n1
+
+    Failed disks     r0n0
+    Lost             1 fragment, 100 bytes
+    Restored         1 fragment, 100 bytes
+      on spares      0 fragments, 0 bytes
+    Chained repairs  none
+    Unrecoverable    0 fragments, 0 bytes in 0 grids
+    Rack-safe grids  1 before, 1 after
+    Worst rack       none
+
+    Within racks       100 bytes
+    Between racks      100 bytes
+      as planned       100 bytes
+      if not combined  200 bytes
+    Busiest link       r0, 100 bytes
+    Messages           6 sent, 0 lost, 0 duplicated, 0 late
+
+    """
+  with_tool(() => {
+    expect plan_layout(safe_grid, 3, "--rack-safe --fail r0n0 --spare r1")
+      == CommandResult { stdout }
+  })
+}
+
+test "without it, the spare comes first" with scenarios {
+  stdout = """
+    grid 0 stage 1: (0,0) to r1n3 by row from r1n0 r1n1
+
+    Failed disks     r0n0
+    Lost             1 fragment, 100 bytes
+    Restored         1 fragment, 100 bytes
+      on spares      1 fragment, 100 bytes
+    Chained repairs  none
+    Unrecoverable    0 fragments, 0 bytes in 0 grids
+    Rack-safe grids  1 before, 0 after
+    Worst rack       r1, 1 grid
+
+    Within racks       200 bytes
+    Between racks      0 bytes
+      as planned       0 bytes
+      if not combined  0 bytes
+    Busiest link       none
+    Messages           6 sent, 0 lost, 0 duplicated, 0 late
+
+    """
+  with_tool(() => {
+    expect plan_layout(safe_grid, 3, "--fail r0n0 --spare r1") == CommandResult { stdout }
+  })
+}
+
+test "a spare takes fragments for as long as its rack stays safe" with scenarios {
+  text = "r0n2 r2n2 r1n1\nr1n0 r0n0 r1n2\nr0n0 r2n0 r1n0\n"
+  stdout = """
+    grid 0 stage 1: (1,1) to r1n3 by row from r1n0 r1n2
+    grid 0 stage 1: (2,0) to r0n1 by column from r0n2 r1n0
+
+    Failed disks     r0n0
+    Lost             2 fragments, 200 bytes
+    Restored         2 fragments, 200 bytes
+      on spares      1 fragment, 100 bytes
+    Chained repairs  none
+    Unrecoverable    0 fragments, 0 bytes in 0 grids
+    Rack-safe grids  1 before, 1 after
+    Worst rack       none
+
+    Within racks       300 bytes
+    Between racks      100 bytes
+      as planned       100 bytes
+      if not combined  100 bytes
+    Busiest link       r0, 100 bytes
+    Messages           12 sent, 0 lost, 0 duplicated, 0 late
+
+    """
+  with_tool(() => {
+    expect plan_layout(text, 3, "--rack-safe --fail r0n0 --spare r1") == CommandResult { stdout }
+  })
+}
+
+test "if no home is safe, a spare is still first" with scenarios {
+  stdout = """
+    grid 0 stage 1: (1,1) to r1n4 by row from r0n1 r1n2
+
+    Failed disks     r0n0
+    Lost             1 fragment, 100 bytes
+    Restored         1 fragment, 100 bytes
+      on spares      1 fragment, 100 bytes
+    Chained repairs  none
+    Unrecoverable    0 fragments, 0 bytes in 0 grids
+    Rack-safe grids  0 before, 0 after
+    Worst rack       r1, 1 grid
+
+    Within racks       100 bytes
+    Between racks      100 bytes
+      as planned       100 bytes
+      if not combined  100 bytes
+    Busiest link       r0, 100 bytes
+    Messages           6 sent, 0 lost, 0 duplicated, 0 late
+
+    grid 0 is exposed to: r1
+
+    """
+  with_tool(() => {
+    write_file("layout.txt", "r1n0 r0n3 r1n1\nr0n1 r0n0 r1n2\nr1n2 r0n2 r1n0\n")
+    drill = "--layout layout.txt --racks 2 --nodes-per-rack 4 --fragment-size 100 --rack-safe"
+    expect run_command("{drill} --fail r0n0 --spare r1 --plan --loss 0 --duplicate 0 --late 0")
+      == CommandResult { stdout }
+  })
+}
+
+// Returns how many grids are rack-safe at the end of a drill that restores everything.
+fn safe_after(arguments: Str) -> Int? {
+  result = run_command("--fragment-size 1 {arguments}")
+  expect result.exit_code == 0
+  row = try result.stdout.lines().first_where(line => line.starts_with("Rack-safe grids"))
+  (try row.words().get(4)).to_int()
+}
+
+test "a spare in another rack doesn't make drawn grids less safe" with scenarios {
+  with_tool(() => {
+    for (drill, safe) in [
+      ("--rack-safe --racks 8 --fail r0", 100),
+      ("--rack-safe --fail r0n0 --fail r0n1 --fail r0n2 --fail r0n3", 86),
+    ] {
+      expect safe_after(drill) == safe
+      expect safe_after("{drill} --spare r1") is some(with_spare) and with_spare >= safe
+    }
+  })
+}
