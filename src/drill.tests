@@ -427,3 +427,41 @@ test "each pair of the 24 default disks costs 10 to 65 of 10,000 grids" {
   expect costs.size == 276
   for cost in costs { expect 10 <= cost <= 65 }
 }
+
+// A drill with --rack-safe and a few spares, in a cluster that may be crowded. Its layout is drawn
+// for safety, or else it's given and has grids that are safe and grids that are exposed.
+fn any_with_spares(shape: Shape, seed: u16, edit rng: random.Rng) -> Drill {
+  longest = max(shape.rows, shape.columns)
+  racks = longest / 2 + rng.between(1, 4)
+  cluster = Cluster { racks, nodes_per_rack: longest.ceil_div(racks) + rng.below(4) }
+  emptied = rng.below(2 * racks)  // Half the time, there's no such rack.
+  var failed = Set.of(rng.sample(cluster.nodes(), rng.between(1, 3)))
+  failed.extend(cluster.nodes().filter(id => id.rack == emptied))
+  spares = random_spares(cluster, rng.between(1, 3), edit rng)
+  drill = Drill { ..default_drill(), cluster, shape, failed, seed, rack_safe: true, spares }
+  if rng.chance(0.5) { return drill }
+
+  Drill { ..drill, given: Drill { ..drill, rack_safe: rng.chance(0.5) }.first_layouts() }
+}
+
+fn Drill.is_whole_and_safe(self, last: Layout) -> Bool {
+  last.is_whole()
+    and judge(@shape.cells(last.grid), @cluster.racks, cell => last.home(cell)) == :rack_safe
+}
+
+type MidSide = Int where 2 <= it <= 7
+
+test "a grid that would be wholly restored and rack-safe without the spares is so with them" (
+  rows: MidSide,
+  columns: MidSide,
+  seed: u16,
+) {
+  var rng = random.new(seed)
+  for _ in 0..10 {
+    drill = any_with_spares(Shape { rows, columns }, seed, edit rng)
+    with_spares = drill.plan().layouts
+    for grid, without in Drill { ..drill, spares: Set() }.plan().layouts {
+      if drill.is_whole_and_safe(without) { expect drill.is_whole_and_safe(with_spares[grid]) }
+    }
+  }
+}

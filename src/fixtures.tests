@@ -42,12 +42,18 @@ pub fn earliest_rounds(lost: [Cell]) -> Map<Cell, Size> {
 
 pub fn all_come_back(lost: [Cell]) -> Bool { earliest_rounds(lost).size == lost.size }
 
-// A slow model of the preference for a rack, given where the other fragments are. Lower is better.
-pub fn risk_of(rack: Size, target: Cell, first: Layout, now: Layout) -> Int {
-  in_rack = now.shape.cells(now.grid).filter(each => now.home(each)?.rack == rack)
-  is_safe = all_come_back(in_rack + [target])
-  is_former = first.home(target)?.rack == rack
-  (if is_safe { 0 } else { 2 }) + (if is_former { 0 } else { 1 })
+// A slow model of the preference for a home, given where the other fragments are. Lower is better.
+pub fn risk_of(
+  home: NodeId,
+  target: Cell,
+  first: Layout,
+  now: Layout,
+  spares: [NodeId] = [],
+) -> Int {
+  in_rack = now.shape.cells(now.grid).filter(each => now.home(each)?.rack == home.rack)
+  (if all_come_back(in_rack + [target]) { 0 } else { 4 })
+    + (if spares.has(home) { 0 } else { 2 })
+    + (if first.home(target)?.rack == home.rack { 0 } else { 1 })
 }
 
 // A slow model of one grid's safety, which tries losing each rack in turn.

@@ -205,9 +205,9 @@ fn expect_safety_to_come_second(first: Layout, failed: Set<NodeId>, working: [No
 
   for turn, repair in repairs {
     later = repairs[turn + 1..].map(each => each.target)
-    risk = risk_of(repair.home.rack, repair.target, first, now)
+    risk = risk_of(repair.home, repair.target, first, now)
     for home in working.filter(id => not now.ruled_out(repair.target).has(id)) {
-      if risk_of(home.rack, repair.target, first, now) >= risk { continue }
+      if risk_of(home, repair.target, first, now) >= risk { continue }
       var safer = copy now
       safer.place(repair.target, home)
       expect not can_house(later, safer, working)
@@ -247,9 +247,10 @@ test "that's so when many fragments of a line compete for a few nodes" (
   }
 }
 
-// Spares cost no repair and put none off, and a fragment goes to one whenever that would leave room
-// for the repairs after it.
-test "in a small cluster, a spare is passed over only if it would cost a repair" (
+// Spares cost no repair and put none off, and each home is the best of those that would leave room
+// for the repairs after it. That's a spare, unless homes are chosen for safety and another is
+// safer.
+test "in a small cluster, a spare is passed over only for a safer home, or to save a repair" (
   rows: SmallSide,
   columns: SmallSide,
   rack_safe: Bool,
@@ -262,8 +263,9 @@ test "in a small cluster, a spare is passed over only if it would cost a repair"
     spares = List.filled_by(rng.between(1, 2), at => node(rng.below(3), 9 + at))
     var working = cluster.nodes().filter(id => not failed.has(id)) + spares
     rng.shuffle(edit working)
-    var now = layout.scatter(0, Shape { rows, columns }, cluster, edit rng)
-    risks: Risks? = if rack_safe { Risks.new(now, failed) } else { none }
+    first = layout.scatter(0, Shape { rows, columns }, cluster, edit rng)
+    risks: Risks? = if rack_safe { Risks.new(first, failed) } else { none }
+    var now = copy first
     now.lose(failed)
 
     var unaware = Planner.new(working), as_any_node = copy now
@@ -274,11 +276,18 @@ test "in a small cluster, a spare is passed over only if it would cost a repair"
 
     for turn, repair in repairs {
       later = repairs[turn + 1..].map(each => each.target)
-      for spare in spares {
-        if spares.has(repair.home) or now.ruled_out(repair.target).has(spare) { continue }
-        var on_spare = copy now
-        on_spare.place(repair.target, spare)
-        expect not can_house(later, on_spare, working)
+      risk = risk_of(repair.home, repair.target, first, now, spares)
+      for home in working.filter(id => not now.ruled_out(repair.target).has(id)) {
+        is_better = if rack_safe {
+          risk_of(home, repair.target, first, now, spares) < risk
+        } else {
+          spares.has(home) and not spares.has(repair.home)
+        }
+
+        if not is_better { continue }
+        var better = copy now
+        better.place(repair.target, home)
+        expect not can_house(later, better, working)
       }
 
       now.place(repair.target, repair.home)

@@ -124,19 +124,24 @@ fn expect_cheapest(racks: Racks, spares: Set<NodeId>, seed: u16) {
 }
 
 // The same, for homes that are chosen for safety. The layouts run from safe to hopeless.
-test "a home is in a safe rack first, its former rack next, and only then the cheapest" (
+test "a home is in a safe rack first, then a spare, then in its former rack, and then the cheapest" (
   racks: Racks,
   seed: u16,
 ) {
+  for spare_count in 0..=3 { expect_safest(racks, spare_count, seed) }
+}
+
+fn expect_safest(racks: Racks, spare_count: Size, seed: u16) {
   var rng = random.new(seed)
   cluster = Cluster { racks, nodes_per_rack: 18.ceil_div(racks) }
   first = layout.scatter(0, Shape { rows: 5, columns: 7 }, cluster, edit rng)
   failed = Set.of(rng.sample(cluster.nodes(), 5))
-  working = cluster.nodes().filter(id => not failed.has(id))
+  spares = List.filled_by(spare_count, at => node(rng.below(racks), 9 + at))
+  working = cluster.nodes().filter(id => not failed.has(id)) + spares
   var now = copy first
   now.lose(failed)
 
-  var planned = copy now, planner = Planner.new(working), stages = Map<Cell, Size>()
+  var planned = copy now, planner = Planner.new(working, Set.of(spares)), stages = Map<Cell, Size>()
   for repair in planner.plan(edit planned, Risks.new(first, failed)) {
     target = repair.target
     others = now.shape.cells(0).filter(each => each != target)
@@ -147,11 +152,12 @@ test "a home is in a safe rack first, its former rack next, and only then the ch
       sources = line.filter_map(each => now.home(each)?.rack)
       if sources.size < line.size or line.any(each => stages.get(each) == repair.stage) { continue }
       for home in working.filter(id => (row + column).all(each => now.home(each) != id)) {
-        costs.push((risk_of(home.rack, target, first, now), Set.of(sources + [home.rack]).size - 1))
+        risk = risk_of(home, target, first, now, spares)
+        costs.push((risk, Set.of(sources + [home.rack]).size - 1))
       }
     }
 
-    risk = risk_of(repair.home.rack, target, first, now)
+    risk = risk_of(repair.home, target, first, now, spares)
     expect costs.min() == (risk, repair.remote_racks().size)
     now.place(target, repair.home)
     stages[target] = repair.stage
