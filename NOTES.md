@@ -1,7 +1,7 @@
 # Notes
 
 ## Open questions about the spec
-- **With `--rack-safe`, should safety always come before a spare?** The ticket makes a spare the first choice of home, and doesn't mention safety. We pass a spare over only to keep rule 10, which covers a drawn grid that can be wholly restored, with three working nodes in every rack. So with `--layout`, or with a rack that has fewer, a spare can leave a grid exposed that would have been safe without it.
+None.
 
 ## Rules that must always hold
 1. A rebuilt fragment matches the original byte for byte, even when a helper's message arrives twice.
@@ -34,10 +34,10 @@
 - A layout file names each node just as the report does, so `r01n0` is refused. Its lines may end in CR LF, and one with only spaces and tabs is blank. The first fault is the one that's reported, and a grid's height is judged after its rows.
 - A repair is planned in the earliest stage that it can be, even if waiting would open a cheaper line.
 - In a small cluster, the planner reserves a home for each repair that its neighbors could otherwise leave with none. Among the other nodes, it prefers the fewest pieces between racks, the least loaded rack link, and the node that has been given the least.
-- With `--rack-safe`, the safety of a home's rack comes before those preferences. A reservation gives way to a safer home, unless the other repairs couldn't all be housed without that node.
+- With `--rack-safe`, a safe rack, a spare and the fragment's former rack come before those preferences, in that order. A reservation gives way to a safer home, unless the other repairs couldn't all be housed without that node.
 - `--spare` names a rack just as the report does, so `r01` is refused. The order of the options doesn't matter. Spares don't count toward `--fail-random`, or toward the nodes that a first layout takes.
-- A spare comes before all those preferences, safety included, and they then choose among the spares. Fragments choose in the plan's order, so an earlier one can take the only spare that a later one in its line could have used. A reservation gives way to a spare, unless that would break rule 8.
-- Where rule 10 promises that a grid ends up rack-safe, a spare is passed over if its rack would be unsafe. If the grid would still end up exposed, it's planned again so that each fragment could return to its own rack. A spare then takes another rack's fragment only if its rack would be safe with all its own back too. If the rack needs spares to make up its three nodes, none of its own may still be waiting in that fragment's row or column.
+- Without `--rack-safe`, a spare comes before all those preferences, and they then choose among the spares. Fragments choose in the plan's order, so an earlier one can take the only spare that a later one in its line could have used. A reservation gives way to a spare, unless that would break rule 8.
+- Where rule 10 promises that a grid ends up rack-safe, and with spares that order would leave it exposed, it's planned again so that each fragment could return to its own rack. A spare then takes another rack's fragment only if its rack would be safe with all its own back too. If the rack needs spares to make up its three nodes, none of its own may still be waiting in that fragment's row or column.
 - A fragment with no allowed home stays lost, and so does any that needs it. They're reported as "short of homes", and not as unrecoverable. That can't happen with as many working nodes as a row and a column have cells between them, which is 13 by default. Where fragments compete for too few homes, the earlier stage wins, and then the earlier row and column.
 - The coordinator is in no rack and never fails, but its messages suffer the same faults.
 - A message takes 1 to 10 ms, and a late one up to a second more. Links have no limit on bandwidth. An unanswered request is repeated every 100 ms or so, until the time limit. Repairs that haven't been stored by then are reported as "out of time".

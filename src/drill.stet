@@ -278,7 +278,7 @@ fn Drill.plan(self) -> Plan {
     invariant plan.first.is_judged_by(plan.safety_before)
 
     homes = @first_layout(grid, edit rng)
-    caution: Caution = if needs_caution { planner.caution_for(homes, @failed) } else { :any_spare }
+    caution: Caution = if needs_caution { planner.caution_for(homes, @failed) } else { :usual }
     risks: Risks? = if @rack_safe { Risks.new(homes, @failed, caution) } else { none }
     plan.add_grid(homes, @failed, risks, proof_only(working), edit planner)
   }

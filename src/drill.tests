@@ -292,8 +292,8 @@ test "spares start out empty, and change neither what's lost nor where the rest 
   expect plan.holdings == without.holdings and plan.lost == without.lost
 }
 
-// No rule covers the safety of a layout that's given, so there a spare always comes first.
-test "a drawn grid passes a spare over only if putting spares first would leave it exposed" (
+// Rule 10 doesn't cover a layout that's given, so there the homes are chosen in the usual order.
+test "a drawn grid leaves the usual order of homes only if that would leave it exposed" (
   rows: LongSide,
   columns: LongSide,
   seed: u16,
@@ -303,9 +303,9 @@ test "a drawn grid passes a spare over only if putting spares first would leave 
     drill = Drill { ..drawn_with_spares(Shape { rows, columns }, seed, edit rng), grid_count: 1 }
     var placing = rng_for(seed, :placement)
     first = safe_layout.draw(0, drill.shape, drill.cluster, edit placing)
-    eager = Drill { ..drill, given: [first] }.plan()
-    if safety.assess(eager.layouts[0]) is not :exposed(_) {
-      expect drill.plan().repairs == eager.repairs
+    usual = Drill { ..drill, given: [first] }.plan()
+    if safety.assess(usual.layouts[0]) is not :exposed(_) {
+      expect drill.plan().repairs == usual.repairs
     }
   }
 }

@@ -658,13 +658,9 @@ test "a tie between spares goes to the lower rack, even if all its own nodes hav
   })
 }
 
-test "a spare comes before safety in a layout that's given, and safety chooses among the spares"
-    with scenarios {
+test "safety chooses among the spares, and then the fragment's former rack does" with scenarios {
   with_tool(() => {
     // In r1, the fragment closes a rectangle.
-    unsafe = plan_layout(safe_grid, 3, "--rack-safe --fail r0n0 --spare r1").stdout
-    expect unsafe.contains("(0,0) to r1n3 ") and unsafe.ends_with("grid 0 is exposed to: r1\n")
-
     for (spares, home) in [("--spare r2", "r2n3"), ("--spare r2 --spare r0", "r0n3")] {
       result = plan_layout(safe_grid, 3, "--rack-safe --fail r0n0 --spare r1 {spares}")
       expect result.stdout.contains("(0,0) to {home} ")
@@ -673,10 +669,10 @@ test "a spare comes before safety in a layout that's given, and safety chooses a
   })
 }
 
-test "a drawn grid holds back from a spare only while every rack has three working nodes"
+test "a drawn grid holds back from an unsafe spare, however many working nodes its racks have"
     with scenarios {
   with_tool(() => {
-    for (nodes, restored, on_spares, after) in [(4, 61, 14, 20), (3, 82, 82, 0)] {
+    for (nodes, restored, on_spares, after) in [(4, 61, 14, 20), (3, 82, 49, 0)] {
       drill = "--rack-safe --grids 20 --fragment-size 1 --nodes-per-rack {nodes}"
       stdout = run_command("{drill} --fail r0n0 --spare r1").stdout
       expect stdout.contains("Restored         {restored} fragments")

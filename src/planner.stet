@@ -106,12 +106,11 @@ pub fn Planner.caution_for(edit self, first: Layout, failed: Set<NodeId>) -> Cau
 
   var trial = copy first
   trial.lose(failed)
-  repairs = @plan(edit trial, Risks.new(first, failed, :safe_spares))
+  repairs = @plan(edit trial, Risks.new(first, failed))
   for repair in repairs { @add_load(repair, -1) }  // The trial's work won't be done.
 
   match safety.assess(trial) {
-    :unrecoverable => :any_spare  // No choice of homes would make it safe.
-    :rack_safe => :safe_spares
+    :rack_safe | :unrecoverable => :usual  // No other choice of homes would make it safer.
     :exposed(_) => {
       crowded =
         @spare_counts.filter((rack, spares) => @working[rack].size - spares < nodes_for_return)

@@ -7,13 +7,12 @@ import ./cluster { NodeId }
 import ./grid { Axis, Cell, Line }
 import ./layout { Layout }
 
-// Which spares are a fragment's first choice of home.
+// What it takes for a rack to count as safe.
 pub type Caution =
-  | any_spare
-  | safe_spares  // Those whose racks would be safe.
+  | usual  // Its fragments, with this one, could all be rebuilt if they alone were lost.
 
-  // Those that leave every fragment a safe way back to its former rack. The crowded racks need
-  // their spares to make up three nodes, so another rack's fragment could be in the way there.
+  // Every fragment also keeps a safe way back to its former rack. The crowded racks need their
+  // spares to make up three nodes, so another rack's fragment could be in the way there.
   | room_to_return(crowded: Set<Size>)
 
 pub type Risks {
@@ -27,23 +26,17 @@ pub type Risks {
 }
 
 // What one fragment has to consider. By default, no rack is better than another.
-pub data Risk {
-  unsafe_racks: Set<Size> = Set(),
-  former_rack: Size? = none,
-  spare_must_be_safe: Bool = false,
-}
+pub data Risk { unsafe_racks: Set<Size> = Set(), former_rack: Size? = none }
 
-// Whether the home is other than a spare that comes first, whether its rack would be unsafe, and
-// whether the fragment would be new to that rack. Lower is better.
+// Whether the home's rack would be unsafe, whether the home is other than a spare, and whether the
+// fragment would be new to that rack. Lower is better.
 pub type Rank = (Bool, Bool, Bool)
 
 pub fn Risk.rank(self, rack: Size, is_spare: Bool) -> Rank {
-  is_unsafe = @unsafe_racks.has(rack)
-  comes_first = is_spare and not (is_unsafe and @spare_must_be_safe)
-  (not comes_first, is_unsafe, @former_rack != rack)
+  (@unsafe_racks.has(rack), not is_spare, @former_rack != rack)
 }
 
-pub fn Risks.new(first: Layout, failed: Set<NodeId>, caution: Caution = :any_spare) -> Risks {
+pub fn Risks.new(first: Layout, failed: Set<NodeId>, caution: Caution = :usual) -> Risks {
   var risks = Risks { first, caution }
   for cell in first.shape.cells(first.grid) {
     node = first.home(cell) else continue
@@ -100,9 +93,5 @@ pub fn Risks.of(edit self, cell: Cell) -> Risk {
   }
 
   if @kept_place(cell) is some(rack) { unsafe_racks.swap_remove(rack) }
-  Risk {
-    unsafe_racks,
-    former_rack: @first.home(cell)?.rack,
-    spare_must_be_safe: @caution is not :any_spare,
-  }
+  Risk { unsafe_racks, former_rack: @first.home(cell)?.rack }
 }
