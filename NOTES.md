@@ -18,6 +18,7 @@ None.
 12. Spares never change the first layout, or which disks fail.
 13. A spare holds nothing but rebuilt fragments, and "on spares" counts just what's really on the spares.
 14. The default layout favors no disk, and no pair of disks. Over many grids, any set of failed disks costs about as many as any other of that size. That's so for `--rack-safe` with one node in each rack too.
+15. With `--rack-safe`, spares never leave a grid exposed that the same drill without `--spare` would have wholly restored and left rack-safe, given time to finish.
 
 ## Other rules
 - The parity row and the parity column share a parity fragment of their own, in the corner.
@@ -38,6 +39,7 @@ None.
 - `--spare` names a rack just as the report does, so `r01` is refused. The order of the options doesn't matter. Spares don't count toward `--fail-random`, or toward the nodes that a first layout takes.
 - Without `--rack-safe`, a spare comes before all those preferences, and they then choose among the spares. Fragments choose in the plan's order, so an earlier one can take the only spare that a later one in its line could have used. A reservation gives way to a spare, unless that would break rule 8.
 - Where rule 10 promises that a grid ends up rack-safe, and with spares that order would leave it exposed, it's planned again so that each fragment could return to its own rack. A spare then takes another rack's fragment only if its rack would be safe with all its own back too. If the rack needs spares to make up its three nodes, none of its own may still be waiting in that fragment's row or column.
+- Any other grid for which that order would break rule 15 gets just the homes that it would have had without `--spare`.
 - A fragment with no allowed home stays lost, and so does any that needs it. They're reported as "short of homes", and not as unrecoverable. That can't happen with as many working nodes as a row and a column have cells between them, which is 13 by default. Where fragments compete for too few homes, the earlier stage wins, and then the earlier row and column.
 - The coordinator is in no rack and never fails, but its messages suffer the same faults.
 - A message takes 1 to 10 ms, and a late one up to a second more. Links have no limit on bandwidth. An unanswered request is repeated every 100 ms or so, until the time limit. Repairs that haven't been stored by then are reported as "out of time".

@@ -55,7 +55,7 @@ A run holds two copies of the data in memory, about 280 bytes more for each frag
 `--fail r1` makes 69 of the default 100 grids unrecoverable, and with `--rack-safe` they're all restored. That option does three things:
 
 - It draws a rack-safe layout from the seed. That takes more racks than half the longest line, parity included, which is 4 by default.
-- It chooses homes for safety. Apart from spares, it first prefers a rack whose fragments of the grid could all be rebuilt if they alone were lost, and then the rack that the fragment was in. No repair is dropped or put off for that.
+- It chooses homes for safety. It first prefers a rack whose fragments of the grid could all be rebuilt if they alone were lost, then a spare, and then the rack that the fragment was in. No repair is dropped or put off for that.
 - It ends the output with a line for each grid that's left exposed, such as `grid 2 is exposed to: r0 r1`. Those don't change the exit code.
 
 The default layout favors no disk and no set of disks, so over many grids it makes no difference which ones fail. The same goes for `--rack-safe` with one node in each rack. **The other layouts that `--rack-safe` draws follow a pattern between racks,** so their answers can depend on which racks the failed disks are in. Only `--layout` tells you about your own cluster.
@@ -86,9 +86,8 @@ Neither `--fail` nor a layout file can name a spare. A spare is the first choice
 
 - The spare already has a fragment from the same row or column.
 - In a small cluster, another repair couldn't be housed without the spare.
-- `--rack-safe` drew the grid, it can be wholly restored, and every rack has three working nodes, counting spares. Such a grid has to end up rack-safe, so a spare may take only some of the fragments from other racks.
-
-Otherwise a spare comes before safety, even with `--rack-safe`. It's safest in the failed disk's own rack.
+- With `--rack-safe`, the spare's rack would be unsafe, and another home's wouldn't.
+- With `--rack-safe`, the grid has to end up rack-safe, and wouldn't otherwise. It has to if the same drill without `--spare` would wholly restore it and leave it rack-safe. So does a drawn grid that can be wholly restored, if every rack has three working nodes, counting spares. Such a grid may pass over every spare.
 
 ## What's proved
 
@@ -123,7 +122,7 @@ The proofs leave out three things:
 
 ## What's checked at run time
 
-A run panics if a helper is asked for a fragment that it doesn't have, if a piece comes from the wrong line, if a home's finished piece doesn't cover the rest of the line, or if a repair would be reported as out of time while there's time left. It also panics if a node would be drawn twice in a line of a first layout, or if the reserved homes no longer fit when they're moved to make way for a safer one. Though they're proved, each order is also checked against the disks as it's sent, and the disks are checked for rules 1 and 3 at the end.
+A run panics if a helper is asked for a fragment that it doesn't have, if a piece comes from the wrong line, if a home's finished piece doesn't cover the rest of the line, or if a repair would be reported as out of time while there's time left. It also panics if a node would be drawn twice in a line of a first layout, if the reserved homes no longer fit when they're moved to make way for a safer one, or if a home that was set in advance for a fragment would break rule 3. Though they're proved, each order is also checked against the disks as it's sent, and the disks are checked for rules 1 and 3 at the end.
 
 ## What's only tested
 
@@ -134,7 +133,8 @@ A run panics if a helper is asked for a fragment that it doesn't have, if a piec
 - Rule 10, second half: with three working nodes in every rack, a drawn grid is rack-safe again once it's wholly restored. That's tried on grids of up to 9 by 9, in the fewest racks and in one more, with spares and without.
 - Rule 11: safety changes neither the repairs nor their stages. Without spares, each home is the safest that leaves room for the other repairs, which is compared with trying every choice.
 - Rule 12: random drills have the same layout and lose the same fragments with their spares as without.
-- A spare is the first choice of home, and the cheapest spare is chosen. In a small cluster it's passed over only if it would cost a repair, and preferring it changes neither the repairs nor their stages. The homes are compared with trying every choice. A drawn grid's plan is the same as with spares always first, unless that would leave it exposed.
+- A spare is the first choice of home, after a safe rack if `--rack-safe` is given, and the cheapest spare is chosen. In a small cluster it's also passed over if it would cost a repair, and preferring it changes neither the repairs nor their stages. The homes are compared with trying every choice. A grid leaves that order only if it has to end up rack-safe, and wouldn't.
+- Rule 15: a grid that would be wholly restored and rack-safe without the spares is so with them. Random drills are planned both ways, with drawn and given layouts of up to 7 by 7.
 - Rule 14: each pair of the 24 default disks costs 10 to 65 of 10,000 grids. In clusters of 5 to 9 nodes, every two or three disks cost about what they do in a model that's drawn cell by cell.
 - A layout that `--rack-safe` draws has at most two fragments of a line in a rack, and even shares within each rack, for every shape up to 11 by 11. That it favors no node is tested on 6,000 grids.
 - Where there are no spares and no homes need to be reserved, the line and the home send the least between racks, among the safest if `--rack-safe` is given. That is compared with trying them all. The other preferences have examples.
@@ -147,7 +147,8 @@ A run panics if a helper is asked for a fragment that it doesn't have, if a piec
 | grid, parity, backup | The grids and their parity |
 | cluster, layout | The nodes, and which one holds what |
 | latin, layout_file, safe_layout | The default layout, and those that `--layout` reads and `--rack-safe` draws |
-| safety, risks | Which racks a grid is exposed to, which are safe for a repair, and when a spare gives way to that |
+| safety, risks | Which racks a grid is exposed to, and which are safe for a repair |
+| policy | How each grid's homes are chosen, and the fallbacks that keep it rack-safe |
 | planner, losses | The repairs, and the reasons why some fragments have none |
 | reservations, matching | The homes that a small cluster has to keep for later repairs |
 | piece, messages, node, coordinator | The protocol, which has no clock or network of its own |

@@ -11,8 +11,8 @@ import ./losses { Losses, block_each_other, is_beyond_repair }
 import ./network { Faults, Network, Traffic }
 import ./node { Node }
 import ./placement { Placement }
-import ./planner { Planner, Repair, enough_nodes_leave_no_repair }
-import ./risks { Caution, Risks }
+import ./planner { Guide, Planner, Repair, enough_nodes_leave_no_repair }
+import ./policy { Aim, Policy }
 import ./safe_layout
 import ./safety { Safety }
 import ./simulation { Simulation, is_on_disk }
@@ -252,12 +252,7 @@ fn Drill.plan(self) -> Plan {
   working = @working_nodes()
   var plan = Plan { holdings: Map.of(working, id => (id, List<Cell>())) }
   var planner = Planner.new(working, @spares), rng = rng_for(@seed, :placement)
-
-  // Where every grid that's restored has to end up rack-safe, that comes before the use of spares.
-  needs_caution = @rack_safe
-    and @given is none
-    and not @spares.is_empty()
-    and planner.has_room_to_return(@cluster.racks)
+  var policy = Policy.new(@aim(), @cluster, @failed, @spares)
   for grid in 0..@grid_count {
     invariant every id: NodeId {
       plan.holdings.has(id) == working.has(id) and planner.can_use(id) == working.has(id)
@@ -278,12 +273,15 @@ fn Drill.plan(self) -> Plan {
     invariant plan.first.is_judged_by(plan.safety_before)
 
     homes = @first_layout(grid, edit rng)
-    caution: Caution = if needs_caution { planner.caution_for(homes, @failed) } else { :usual }
-    risks: Risks? = if @rack_safe { Risks.new(homes, @failed, caution) } else { none }
-    plan.add_grid(homes, @failed, risks, proof_only(working), edit planner)
+    guide = policy.guide_for(homes, edit planner)
+    plan.add_grid(homes, @failed, guide, proof_only(working), edit planner)
   }
 
   plan
+}
+
+fn Drill.aim(self) -> Aim {
+  if not @rack_safe { :least_traffic } else if @given is none { :safe_layout } else { :safe_homes }
 }
 
 // They're in order of rack and number, which is how the planner breaks ties.
@@ -316,7 +314,7 @@ fn Plan.add_grid(
   edit self,
   take homes: Layout,
   failed: Set<NodeId>,
-  take risks: Risks?,
+  take guide: Guide,
   working: ProofOnly<List<NodeId>>,
   edit planner: Planner,
 ) {
@@ -347,7 +345,7 @@ fn Plan.add_grid(
   spec damaged = homes
   hand_out(edit @holdings, homes)
   @lost.append(homes.lost())
-  @repairs.append(planner.plan(edit homes, risks))
+  @repairs.append(planner.plan(edit homes, guide))
   proof enough_nodes_leave_no_repair(planner, homes, working)
   if losses.diagnose(homes) is some(left) { @losses.push(left) }
   @layouts.push(copy homes)

@@ -1,4 +1,5 @@
 import ./fixtures { earliest_rounds, judge, node }
+import ./risks { Risks }
 
 // Small drills of every kind, from roomy clusters to those with no node to spare.
 data Sample {
@@ -292,21 +293,45 @@ test "spares start out empty, and change neither what's lost nor where the rest 
   expect plan.holdings == without.holdings and plan.lost == without.lost
 }
 
-// Rule 10 doesn't cover a layout that's given, so there the homes are chosen in the usual order.
-test "a drawn grid leaves the usual order of homes only if that would leave it exposed" (
+// Each grid's plan is the one that the usual order of homes gives, unless the grid has to end up
+// rack-safe and wouldn't. Even then, it has the same repairs in the same stages.
+fn expect_usual_order_unless_at_risk(drill: Drill) {
+  plan = drill.plan()
+  without = Drill { ..drill, spares: Set() }.plan().layouts
+  working = drill.working_nodes()
+  racks = working.group_by(id => id.rack)
+  has_room = racks.size == drill.cluster.racks and racks.all((_, nodes) => nodes.size >= 3)
+
+  var planner = Planner.new(working, drill.spares)
+  for grid, first in drill.first_layouts() {
+    var damaged = copy first
+    damaged.lose(drill.failed)
+    var ordered = copy damaged, trial = copy planner
+    usual = trial.plan(edit ordered, :safest(Risks.new(first, drill.failed)))
+    repairs = plan.repairs.filter(repair => repair.target.grid == grid)
+    must_be_safe = drill.is_whole_and_safe(without[grid])
+      or (drill.given is none and has_room and ordered.is_whole())
+    if must_be_safe and not drill.is_whole_and_safe(ordered) {
+      expect repairs.map(each => (each.target, each.stage))
+        == usual.map(each => (each.target, each.stage))
+      _ = planner.plan(edit damaged, :assigned(Map.of(repairs, each => (each.target, each.home))))
+    } else {
+      expect repairs == usual
+      planner = trial
+    }
+  }
+}
+
+test "a grid leaves the usual order of homes only if it has to end up rack-safe, and wouldn't" (
   rows: LongSide,
   columns: LongSide,
   seed: u16,
 ) {
   var rng = random.new(seed)
-  for _ in 0..10 {
-    drill = Drill { ..drawn_with_spares(Shape { rows, columns }, seed, edit rng), grid_count: 1 }
-    var placing = rng_for(seed, :placement)
-    first = safe_layout.draw(0, drill.shape, drill.cluster, edit placing)
-    usual = Drill { ..drill, given: [first] }.plan()
-    if safety.assess(usual.layouts[0]) is not :exposed(_) {
-      expect drill.plan().repairs == usual.repairs
-    }
+  shape = Shape { rows, columns }
+  for _ in 0..3 {
+    expect_usual_order_unless_at_risk(drawn_with_spares(shape, seed, edit rng))
+    expect_usual_order_unless_at_risk(any_with_spares(shape, seed, edit rng))
   }
 }
 

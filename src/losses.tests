@@ -2,7 +2,7 @@ import random
 import ./cluster { Cluster, NodeId }
 import ./fixtures { cell, drawn, earliest_rounds, node, risk_of }
 import ./grid { Shape }
-import ./planner { Planner }
+import ./planner { Guide, Planner }
 import ./risks { Risks }
 
 fn losses_after_planning(take layout: Layout, working: [NodeId]) -> Losses? {
@@ -144,9 +144,9 @@ fn can_house(cells: [Cell], layout: Layout, working: [NodeId]) -> Bool {
 
 // Any fragment that could be repaired next must be one that doesn't fit, however the repaired ones
 // are moved around. It follows that a grid is restored whenever there's any way to restore it.
-fn expect_no_needless_shortage(damaged: Layout, working: [NodeId], risks: Risks? = none) {
+fn expect_no_needless_shortage(damaged: Layout, working: [NodeId], guide: Guide = :cheapest) {
   var planned = copy damaged, planner = Planner.new(working)
-  repaired = planner.plan(edit planned, risks).map(repair => repair.target)
+  repaired = planner.plan(edit planned, guide).map(repair => repair.target)
   for left, round in earliest_rounds(planned.lost()) {
     if round == 1 { expect not can_house(repaired + [left], damaged, working) }
   }
@@ -195,11 +195,11 @@ test "that's so for any damage, and any few working nodes" (
 fn expect_safety_to_come_second(first: Layout, failed: Set<NodeId>, working: [NodeId]) {
   var now = copy first
   now.lose(failed)
-  expect_no_needless_shortage(now, working, Risks.new(first, failed))
+  expect_no_needless_shortage(now, working, :safest(Risks.new(first, failed)))
 
   var planner = Planner.new(working), cheaply = copy now, safely = copy now
   usual = planner.plan(edit cheaply)
-  repairs = planner.plan(edit safely, Risks.new(first, failed))
+  repairs = planner.plan(edit safely, :safest(Risks.new(first, failed)))
   expect repairs.map(each => (each.target, each.stage))
     == usual.map(each => (each.target, each.stage))
 
@@ -264,13 +264,13 @@ test "in a small cluster, a spare is passed over only for a safer home, or to sa
     var working = cluster.nodes().filter(id => not failed.has(id)) + spares
     rng.shuffle(edit working)
     first = layout.scatter(0, Shape { rows, columns }, cluster, edit rng)
-    risks: Risks? = if rack_safe { Risks.new(first, failed) } else { none }
+    guide: Guide = if rack_safe { :safest(Risks.new(first, failed)) } else { :cheapest }
     var now = copy first
     now.lose(failed)
 
     var unaware = Planner.new(working), as_any_node = copy now
     var planner = Planner.new(working, Set.of(spares)), planned = copy now
-    repairs = planner.plan(edit planned, risks)
+    repairs = planner.plan(edit planned, guide)
     expect repairs.map(each => (each.target, each.stage))
       == unaware.plan(edit as_any_node).map(each => (each.target, each.stage))
 

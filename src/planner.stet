@@ -5,12 +5,7 @@ import ./cluster { NodeId }
 import ./grid { Axis, Cell }
 import ./layout { Layout }
 import ./reservations
-import ./risks { Caution, Rank, Risk, Risks }
-import ./safety
-
-// A drawn grid has at most two of a fragment's neighbors in its rack, so with this many working
-// nodes there, the fragment can always return.
-const nodes_for_return = 3
+import ./risks { Rank, Risk, Risks }
 
 // One input of a repair: a member of the line, and the node that holds it.
 pub data Source { position: Size, node: NodeId }
@@ -40,12 +35,18 @@ pub spec fn Repair.follows(self, layout: Layout) -> Bool {
   layout.holds(@target, @home) and are_inputs(@sources, layout, @target, @axis)
 }
 
+// How one grid's homes are chosen.
+pub type Guide =
+  | cheapest                     // A spare first, and then whatever sends the least.
+  | safest(Risks)                // A safe rack before either of those.
+  | assigned(Map<Cell, NodeId>)  // Every fragment that can be repaired has one that's set already.
+
 // The work that's planned is remembered from one grid to the next, so that it can be spread out.
 pub type Planner {
   nodes: List<NodeId>,                  // Those that work.
   working: Map<Size, List<NodeId>>,     // The same nodes, by rack.
   spares: Set<NodeId>,                  // Those of them that are spares.
-  spare_counts: Map<Size, Size>,        // How many those are, in each rack that has any.
+  spare_racks: Set<Size>,               // The racks that have any.
   link_load: Map<Size, Int> = Map(),    // The pieces that will enter or leave each rack.
   node_load: Map<NodeId, Int> = Map(),  // The fragments that each node will be given.
 }
@@ -62,9 +63,8 @@ type Cost = (Bool, Rank, Int, Int, Int)
 pub fn Planner.new(working: [NodeId], spares: Set<NodeId> = Set()) -> Planner {
   claim every node: NodeId { result.can_use(node) == working.has(node) }
 
-  var spare_counts = Map<Size, Size>()
-  for node in spares { spare_counts.get_or_insert(node.rack, 0) += 1 }
-  Planner { nodes: working, working: working.group_by(node => node.rack), spares, spare_counts }
+  spare_racks = Set.of(spares.map(node => node.rack))
+  Planner { nodes: working, working: working.group_by(node => node.rack), spares, spare_racks }
 }
 
 pub spec fn Planner.can_use(self, node: NodeId) -> Bool {
@@ -94,34 +94,18 @@ pub spec fn Planner.has_no_home_for(self, cell: Cell, layout: Layout) -> Bool {
   }
 }
 
-// Whether each of that many racks has enough working nodes, counting spares.
-pub fn Planner.has_room_to_return(self, racks: Size) -> Bool {
-  @working.size == racks and @working.all((_, nodes) => nodes.size >= nodes_for_return)
-}
-
-// Takes a grid that was drawn for safety, when every rack has room for its fragments to return.
-// Finds by a trial how much caution with spares it takes for the grid to end up rack-safe.
-pub fn Planner.caution_for(edit self, first: Layout, failed: Set<NodeId>) -> Caution {
+// Returns the layout that planning this grid next would lead to.
+pub fn Planner.rehearse(edit self, damaged: Layout, take guide: Guide) -> Layout {
   claim identical(@working, old @working)
 
-  var trial = copy first
-  trial.lose(failed)
-  repairs = @plan(edit trial, Risks.new(first, failed))
-  for repair in repairs { @add_load(repair, -1) }  // The trial's work won't be done.
-
-  match safety.assess(trial) {
-    :rack_safe | :unrecoverable => :usual  // No other choice of homes would make it safer.
-    :exposed(_) => {
-      crowded =
-        @spare_counts.filter((rack, spares) => @working[rack].size - spares < nodes_for_return)
-      :room_to_return(Set.of(crowded.keys()))
-    }
-  }
+  var trial = copy damaged
+  for repair in @plan(edit trial, guide) { @add_load(repair, -1) }  // That work won't be done.
+  trial
 }
 
 // Plans every repair that it can in one grid, and records the new homes in the layout. Each repair
-// is listed after those that it needs. Given the grid's risks, it chooses homes for safety.
-pub fn Planner.plan(edit self, edit layout: Layout, take risks: Risks? = none) -> List<Repair> {
+// is listed after those that it needs.
+pub fn Planner.plan(edit self, edit layout: Layout, take guide: Guide = :cheapest) -> List<Repair> {
   // The layout ends up with the survivors and the new homes, so its rule covers them all together.
   claim layout.extends(old layout)
   claim every repair in result { repair.follows(layout) and @can_use(repair.home) }
@@ -132,14 +116,19 @@ pub fn Planner.plan(edit self, edit layout: Layout, take risks: Risks? = none) -
 
   claim identical(@working, old @working)
 
-  var reserved = reservations.reserve(layout, @nodes)
+  var reserved = if guide is :assigned(_) {
+    Map<Cell, NodeId>()
+  } else {
+    reservations.reserve(layout, @nodes)
+  }
+
   var repairs = List<Repair>(), stage = 1
   loop {
     invariant layout.extends(old layout) and identical(@working, old @working)
     invariant every repair in repairs { repair.follows(layout) and @can_use(repair.home) }
     invariant fills_gaps(repairs, old layout, layout)
 
-    planned = @plan_stage(edit layout, edit reserved, edit risks, stage)
+    planned = @plan_stage(edit layout, edit reserved, edit guide, stage)
     if planned.is_empty() { return repairs }
     repairs.append(planned)
     stage += 1
@@ -150,7 +139,7 @@ fn Planner.plan_stage(
   edit self,
   edit layout: Layout,
   edit reserved: Map<Cell, NodeId>,
-  edit risks: Risks?,
+  edit guide: Guide,
   stage: Size,
 ) -> List<Repair> {
   claim layout.extends(old layout)
@@ -185,17 +174,22 @@ fn Planner.plan_stage(
     if layout.home(target) is not none { continue }
     routes = Axis.all.filter_map(axis => route_to(before, target, axis))
     if routes.is_empty() { continue }
-    risk = if edit risks is some(known) { known.of(target) } else { Risk {} }
-    if risks is not none or not @spares.is_empty() {
-      reservations.make_way(edit reserved, layout, target, @nodes, home => {
-        risk.rank(home.rack, is_spare: @spares.has(home))
-      })
+    repair = if guide is :assigned(homes) {
+      @repair_onto(homes[target], layout, target, routes, stage)
+    } else {
+      risk = if edit guide is :safest(risks) { risks.of(target) } else { Risk {} }
+      if guide is :safest(_) or not @spares.is_empty() {
+        reservations.make_way(edit reserved, layout, target, @nodes, home => {
+          risk.rank(home.rack, is_spare: @spares.has(home))
+        })
+      }
+
+      needed = reservations.needed_by_neighbors(layout, target, reserved)
+      @cheapest_repair(layout, target, routes, needed, risk, stage) else continue
     }
 
-    needed = reservations.needed_by_neighbors(layout, target, reserved)
-    repair = @cheapest_repair(layout, target, routes, needed, risk, stage) else continue
     layout.place(target, repair.home)
-    if edit risks is some(known) { known.add(target, repair.home.rack) }
+    if edit guide is :safest(risks) { risks.add(target, repair.home.rack) }
     @add_load(repair, 1)
     repairs.push(repair)
   }
@@ -217,6 +211,30 @@ fn route_to(layout: Layout, target: Cell, axis: Axis) -> Route? {
   }
 
   Route { axis, sources }
+}
+
+// Picks the line that sends the least between racks, for a home that's set already.
+fn Planner.repair_onto(
+  self,
+  home: NodeId,
+  layout: Layout,
+  target: Cell,
+  routes: [Route],
+  stage: Size,
+) -> Repair {
+  proved require layout.lacks(target) and not routes.is_empty()
+  claim result.target == target
+    and not layout.rules_out(target, result.home)
+    and @can_use(result.home)
+  claim routes.any(route => route.axis == result.axis and route.sources == result.sources)
+
+  if not @working[home.rack].has(home) or layout.ruled_out(target).has(home) {
+    panic("an assigned home works, and has nothing else from the fragment's row or column")
+  }
+
+  route = routes.min_by(each => racks_of(each.sources).count(rack => rack != home.rack))
+    else panic("there's a route")
+  Repair { target, axis: route.axis, sources: route.sources, home, stage }
 }
 
 fn Planner.cheapest_repair(
@@ -251,7 +269,7 @@ fn Planner.cheapest_repair(
         }
       }
 
-      has_spares = @spare_counts.has(rack)
+      has_spares = @spare_racks.has(rack)
       top_rank = risk.rank(rack, is_spare: has_spares)
       crossings = source_racks.size - if source_racks.has(rack) { 1 } else { 0 }
       link_load = @link_load.get(rack) else 0

@@ -142,7 +142,7 @@ fn expect_safest(racks: Racks, spare_count: Size, seed: u16) {
   now.lose(failed)
 
   var planned = copy now, planner = Planner.new(working, Set.of(spares)), stages = Map<Cell, Size>()
-  for repair in planner.plan(edit planned, Risks.new(first, failed)) {
+  for repair in planner.plan(edit planned, :safest(Risks.new(first, failed))) {
     target = repair.target
     others = now.shape.cells(0).filter(each => each != target)
     row = others.filter(each => each.row == target.row)

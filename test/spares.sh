@@ -40,6 +40,14 @@ expect_line 0 'Rack-safe grids  10,000 before, 10,000 after' \
 expect_line 0 'Rack-safe grids  1 before, 1 after' \
   --rack-safe --grids 1 --rows 300 --columns 300 --racks 151 --fail r0n0 --fail r1n0 --spare r1
 
+# Here many grids are safe only with the homes that they'd have had without the spare.
+drill="--rack-safe --grids 10000 --fail r0n0 --fail r0n1 --fail r0n2 --fail r0n3"
+safe_after() { sed -n 's/^Rack-safe.*, \(.*\) after$/\1/p' out | tr -d ,; }
+expect_line 0 'Rack-safe grids' $drill
+without=$(safe_after)
+expect_line 0 '  on spares  *[1-9]' $drill --spare r1
+[ "$(safe_after)" -ge "$without" ]
+
 # Long lines, with too few homes for them, and then with a whole rack of spares.
 for shape in "6001 2" "2 6001"; do
   write_layout 1 $shape 10 650
