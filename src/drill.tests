@@ -293,8 +293,21 @@ test "spares start out empty, and change neither what's lost nor where the rest 
   expect plan.holdings == without.holdings and plan.lost == without.lost
 }
 
-// Each grid's plan is the one that the usual order of homes gives, unless the grid has to end up
-// rack-safe and wouldn't. Even then, it has the same repairs in the same stages.
+// A slow model of the spare that stands in for a failed disk, in the grid with this first layout.
+fn Drill.stand_in(self, disk: NodeId, first: Layout) -> NodeId? {
+  for rack in 0..@cluster.racks {
+    if @spares.count(id => id.rack == rack) < @failed.count(id => id.rack == rack) { return none }
+  }
+
+  before = judge(@shape.cells(first.grid), @cluster.racks, cell => first.home(cell))
+  if @rack_safe and before is :exposed(_) { return none }
+
+  lower = @failed.count(id => id.rack == disk.rack and id.slot < disk.slot)
+  @spares.keys().filter(id => id.rack == disk.rack).sorted_by(id => id.slot)[lower]
+}
+
+// A grid without stand-ins has the plan that the usual order of homes gives, unless it has to end
+// up rack-safe and wouldn't. Even then, it has the same repairs in the same stages.
 fn expect_usual_order_unless_at_risk(drill: Drill) {
   plan = drill.plan()
   without = Drill { ..drill, spares: Set() }.plan().layouts
@@ -307,11 +320,13 @@ fn expect_usual_order_unless_at_risk(drill: Drill) {
     var damaged = copy first
     damaged.lose(drill.failed)
     var ordered = copy damaged, trial = copy planner
-    usual = trial.plan(edit ordered, :safest(Risks.new(first, drill.failed)))
+    guide: Guide = if drill.rack_safe { :safest(Risks.new(first, drill.failed)) } else { :cheapest }
+    usual = trial.plan(edit ordered, guide)
     repairs = plan.repairs.filter(repair => repair.target.grid == grid)
     must_be_safe = drill.is_whole_and_safe(without[grid])
       or (drill.given is none and has_room and ordered.is_whole())
-    if must_be_safe and not drill.is_whole_and_safe(ordered) {
+    is_at_risk = drill.rack_safe and must_be_safe and not drill.is_whole_and_safe(ordered)
+    if is_at_risk or drill.failed.any(disk => drill.stand_in(disk, first) is not none) {
       expect repairs.map(each => (each.target, each.stage))
         == usual.map(each => (each.target, each.stage))
       _ = planner.plan(edit damaged, :assigned(Map.of(repairs, each => (each.target, each.home))))
@@ -488,5 +503,88 @@ test "a grid that would be wholly restored and rack-safe without the spares is s
     for grid, without in Drill { ..drill, spares: Set() }.plan().layouts {
       if drill.is_whole_and_safe(without) { expect drill.is_whole_and_safe(with_spares[grid]) }
     }
+  }
+}
+
+// Each rack gets a spare for each of its failed disks, and some get one more.
+fn any_with_replacements(shape: Shape, rack_safe: Bool, seed: u16, edit rng: random.Rng) -> Drill {
+  drill = any_with_spares(shape, seed, edit rng)
+  var spares = List<NodeId>()
+  for rack in 0..drill.cluster.racks {
+    count = drill.failed.count(id => id.rack == rack) + rng.below(2)
+    spares.append(List.filled_by(count, at => node(rack, drill.cluster.nodes_per_rack + at)))
+  }
+
+  rng.shuffle(edit spares)
+  Drill { ..drill, rack_safe, spares: Set.of(spares) }
+}
+
+test "when every failed disk is replaced, a rack-safe grid is restored to spares, and is safe again" (
+  rows: MidSide,
+  columns: MidSide,
+  rack_safe: Bool,
+  seed: u16,
+) {
+  var rng = random.new(seed)
+  for _ in 0..5 {
+    drill = any_with_replacements(Shape { rows, columns }, rack_safe, seed, edit rng)
+    outcome = drill.run()
+    for grid, before in outcome.safety_before {
+      if before is not :rack_safe { continue }
+      expect outcome.restored.all(each => each.target.grid != grid or drill.spares.has(each.home))
+      expect outcome.losses.all(left => left.grid != grid or left.unplaced.is_empty())
+      is_whole = outcome.losses.all(left => left.grid != grid)
+      expect outcome.safety_after[grid] == if is_whole { :rack_safe } else { :unrecoverable }
+    }
+  }
+}
+
+test "each fragment goes to its disk's stand-in, as early as it can, and by the cheaper line" (
+  rows: MidSide,
+  columns: MidSide,
+  rack_safe: Bool,
+  seed: u16,
+) {
+  var rng = random.new(seed)
+  for _ in 0..3 {
+    drill = any_with_replacements(Shape { rows, columns }, rack_safe, seed, edit rng)
+    plan = drill.plan()
+    for grid, first in drill.first_layouts() {
+      cells = drill.shape.cells(grid)
+      disks = Map.of(cells, cell => (cell, first.home(cell) else panic("it starts out whole")))
+      lost = cells.filter(cell => drill.failed.has(disks[cell]))
+      rounds = earliest_rounds(lost)
+      for target, round in rounds {
+        home = drill.stand_in(disks[target], first) else continue
+        var costs = List<(Size, Axis)>()
+        for axis in Axis.all {
+          line = drill.shape.line_through(target, axis)
+          others =
+            cells.filter(cell => cell != target and drill.shape.line_through(cell, axis) == line)
+          if others.all(cell => not lost.has(cell) or (rounds.get(cell) is some(n) and n < round)) {
+            costs.push((Set.of(others.map(cell => disks[cell].rack) + [home.rack]).size, axis))
+          }
+        }
+
+        repair = plan.repairs.first_where(each => each.target == target)
+        expect repair?.home == home and repair?.stage == round
+        expect repair?.axis == costs.min_by(cost => cost.0)?.1
+      }
+    }
+  }
+}
+
+test "an exposed grid has no stand-ins with --rack-safe, and none has if a rack is a spare short" (
+  rows: MidSide,
+  columns: MidSide,
+  rack_safe: Bool,
+  seed: u16,
+) {
+  var rng = random.new(seed)
+  for _ in 0..3 {
+    drill = any_with_replacements(Shape { rows, columns }, rack_safe, seed, edit rng)
+    expect_usual_order_unless_at_risk(drill)
+    spares = Set.of(rng.sample(drill.spares.keys(), drill.spares.size - 1))
+    expect_usual_order_unless_at_risk(Drill { ..drill, spares })
   }
 }
