@@ -19,6 +19,7 @@ None.
 13. A spare holds nothing but rebuilt fragments, and "on spares" counts just what's really on the spares.
 14. The default layout favors no disk, and no pair of disks. Over many grids, any set of failed disks costs about as many as any other of that size. That's so for `--rack-safe` with one node in each rack too.
 15. With `--rack-safe`, spares never leave a grid exposed that the same drill without `--spare` would have wholly restored and left rack-safe, given time to finish.
+16. When every failed disk is replaced in its own rack, a rack-safe grid is rack-safe again once it's restored, with all its rebuilt fragments on spares.
 
 ## Other rules
 - The parity row and the parity column share a parity fragment of their own, in the corner.
@@ -37,6 +38,7 @@ None.
 - In a small cluster, the planner reserves a home for each repair that its neighbors could otherwise leave with none. Among the other nodes, it prefers the fewest pieces between racks, the least loaded rack link, and the node that has been given the least.
 - With `--rack-safe`, a safe rack, a spare and the fragment's former rack come before those preferences, in that order. A reservation gives way to a safer home, unless the other repairs couldn't all be housed without that node.
 - `--spare` names a rack just as the report does, so `r01` is refused. The order of the options doesn't matter. Spares don't count toward `--fail-random`, or toward the nodes that a first layout takes.
+- A fragment that has a stand-in goes there, even in a grid that's unrecoverable. It's rebuilt from the line that sends less between racks, and from its row on a tie. The preferences are for grids without stand-ins.
 - Without `--rack-safe`, a spare comes before all those preferences, and they then choose among the spares. Fragments choose in the plan's order, so an earlier one can take the only spare that a later one in its line could have used. A reservation gives way to a spare, unless that would break rule 8.
 - Where rule 10 promises that a grid ends up rack-safe, and with spares that order would leave it exposed, it's planned again so that each fragment could return to its own rack. A spare then takes another rack's fragment only if its rack would be safe with all its own back too. If the rack needs spares to make up its three nodes, none of its own may still be waiting in that fragment's row or column.
 - Any other grid for which that order would break rule 15 gets just the homes that it would have had without `--spare`.

@@ -82,7 +82,11 @@ The file sets the grids' number and shape, so `--grids`, `--rows` and `--columns
       on spares      199 fragments, 815,104 bytes
     ...
 
-Neither `--fail` nor a layout file can name a spare. A spare is the first choice of home for each rebuilt fragment, even if that sends more between racks. It's passed over only in these cases:
+Neither `--fail` nor a layout file can name a spare.
+
+If every rack has at least as many spares as failed disks, each failed disk has a *stand-in*, and the first layout comes back. A rack's lowest spare stands in for its lowest failed disk, the next for the next, and so on. Each rebuilt fragment goes to its disk's stand-in, and extra spares get none of them. With `--rack-safe`, a grid that was exposed before the failures has no stand-ins, so that it has a chance to become safe.
+
+Without stand-ins, a spare is the first choice of home for each rebuilt fragment, even if that sends more between racks. It's passed over only in these cases:
 
 - The spare already has a fragment from the same row or column.
 - In a small cluster, another repair couldn't be housed without the spare.
@@ -110,7 +114,7 @@ Both are about parity alone: what's left is enough to work out every lost fragme
 
 Of the rules about spares:
 
-- **Rule 13: no fragment starts out on a spare, and a spare ends up with just the fragments that are reported as restored to it.** "On spares" counts just those. That a spare is the first choice of home, and that spares change neither the first layout nor the failures (rule 12), is only tested.
+- **Rule 13: no fragment starts out on a spare, and a spare ends up with just the fragments that are reported as restored to it.** "On spares" counts just those. Which fragments go to the spares, and that spares change neither the first layout nor the failures (rule 12), is only tested.
 
 A run also stops before its time limit only when no message is on its way, and no node has any work in hand.
 
@@ -133,8 +137,9 @@ A run panics if a helper is asked for a fragment that it doesn't have, if a piec
 - Rule 10, second half: with three working nodes in every rack, a drawn grid is rack-safe again once it's wholly restored. That's tried on grids of up to 9 by 9, in the fewest racks and in one more, with spares and without.
 - Rule 11: safety changes neither the repairs nor their stages. Without spares, each home is the safest that leaves room for the other repairs, which is compared with trying every choice.
 - Rule 12: random drills have the same layout and lose the same fragments with their spares as without.
-- A spare is the first choice of home, after a safe rack if `--rack-safe` is given, and the cheapest spare is chosen. In a small cluster it's also passed over if it would cost a repair, and preferring it changes neither the repairs nor their stages. The homes are compared with trying every choice. A grid leaves that order only if it has to end up rack-safe, and wouldn't.
+- Without stand-ins, a spare is the first choice of home, after a safe rack if `--rack-safe` is given, and the cheapest spare is chosen. In a small cluster it's also passed over if it would cost a repair, and preferring it changes neither the repairs nor their stages. The homes are compared with trying every choice. A grid leaves that order only if it has to end up rack-safe, and wouldn't.
 - Rule 15: a grid that would be wholly restored and rack-safe without the spares is so with them. Random drills are planned both ways, with drawn and given layouts of up to 7 by 7.
+- Rule 16: when every failed disk is replaced in its own rack, a rack-safe grid is restored onto spares, and is rack-safe again. Each repair's stand-in, stage and line are compared with a model, on the same kinds of drill.
 - Rule 14: each pair of the 24 default disks costs 10 to 65 of 10,000 grids. In clusters of 5 to 9 nodes, every two or three disks cost about what they do in a model that's drawn cell by cell.
 - A layout that `--rack-safe` draws has at most two fragments of a line in a rack, and even shares within each rack, for every shape up to 11 by 11. That it favors no node is tested on 6,000 grids.
 - Where there are no spares and no homes need to be reserved, the line and the home send the least between racks, among the safest if `--rack-safe` is given. That is compared with trying them all. The other preferences have examples.
@@ -148,7 +153,7 @@ A run panics if a helper is asked for a fragment that it doesn't have, if a piec
 | cluster, layout | The nodes, and which one holds what |
 | latin, layout_file, safe_layout | The default layout, and those that `--layout` reads and `--rack-safe` draws |
 | safety, risks | Which racks a grid is exposed to, and which are safe for a repair |
-| policy | How each grid's homes are chosen, and the fallbacks that keep it rack-safe |
+| policy | How each grid's homes are chosen: the stand-ins, and the fallbacks that keep it rack-safe |
 | planner, losses | The repairs, and the reasons why some fragments have none |
 | reservations, matching | The homes that a small cluster has to keep for later repairs |
 | piece, messages, node, coordinator | The protocol, which has no clock or network of its own |

@@ -95,12 +95,11 @@ pub spec fn Planner.has_no_home_for(self, cell: Cell, layout: Layout) -> Bool {
 }
 
 // Returns the layout that planning this grid next would lead to.
-pub fn Planner.rehearse(edit self, damaged: Layout, take guide: Guide) -> Layout {
+pub fn Planner.rehearse(edit self, take layout: Layout, take guide: Guide) -> Layout {
   claim identical(@working, old @working)
 
-  var trial = copy damaged
-  for repair in @plan(edit trial, guide) { @add_load(repair, -1) }  // That work won't be done.
-  trial
+  for repair in @plan(edit layout, guide) { @add_load(repair, -1) }  // That work won't be done.
+  layout
 }
 
 // Plans every repair that it can in one grid, and records the new homes in the layout. Each repair

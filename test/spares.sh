@@ -29,7 +29,12 @@ spares() { yes -- "--spare $2" | head -n "$1"; }
 expect_line 0 '  on spares  *[1-9]' --grids 20000 --fail r0n0 --spare r2
 expect_all_on_spares
 
-# Three spares are enough to stand in for a rack of a drawn layout.
+# Every failed disk has a stand-in, in racks too small to be safe with any other homes.
+expect_line 0 'Rack-safe grids  10,000 before, 10,000 after' \
+  --rack-safe --grids 10000 --nodes-per-rack 2 --fail r1 $(spares 2 r1)
+expect_all_on_spares
+
+# Three spares are enough to take all that was in a rack of a drawn layout.
 expect_line 0 'Rack-safe grids  2,000 before, 2,000 after' \
   --rack-safe --grids 2000 --fail r1 $(spares 3 r1)
 expect_all_on_spares
