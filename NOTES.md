@@ -40,8 +40,8 @@ None.
 - `--spare` names a rack just as the report does, so `r01` is refused. The order of the options doesn't matter. Spares don't count toward `--fail-random`, or toward the nodes that a first layout takes.
 - A fragment that has a stand-in goes there, even in a grid that's unrecoverable. It's rebuilt from the line that sends less between racks, and from its row on a tie. The preferences are for grids without stand-ins.
 - Without `--rack-safe`, a spare comes before all those preferences, and they then choose among the spares. Fragments choose in the plan's order, so an earlier one can take the only spare that a later one in its line could have used. A reservation gives way to a spare, unless that would break rule 8.
-- Where rule 10 promises that a grid ends up rack-safe, and with spares that order would leave it exposed, it's planned again so that each fragment could return to its own rack. A spare then takes another rack's fragment only if its rack would be safe with all its own back too. If the rack needs spares to make up its three nodes, none of its own may still be waiting in that fragment's row or column.
-- Any other grid for which that order would break rule 15 gets just the homes that it would have had without `--spare`.
+- Where rule 10 promises that a grid ends up rack-safe, and with spares the usual order of homes would leave it exposed, it's planned again so that each fragment could return to its own rack. A spare then takes another rack's fragment only if its rack would be safe with all its own back too. If the rack needs spares to make up its three nodes, none of its own may still be waiting in that fragment's row or column.
+- Any other grid for which the usual order would break rule 15 gets just the homes that it would have had without `--spare`.
 - A fragment with no allowed home stays lost, and so does any that needs it. They're reported as "short of homes", and not as unrecoverable. That can't happen with as many working nodes as a row and a column have cells between them, which is 13 by default. Where fragments compete for too few homes, the earlier stage wins, and then the earlier row and column.
 - The coordinator is in no rack and never fails, but its messages suffer the same faults.
 - A message takes 1 to 10 ms, and a late one up to a second more. Links have no limit on bandwidth. An unanswered request is repeated every 100 ms or so, until the time limit. Repairs that haven't been stored by then are reported as "out of time".

@@ -907,7 +907,7 @@ test "an extra spare gets nothing, and with --rack-safe an exposed grid has no s
   })
 }
 
-test "a stand-in takes a fragment of every line, in a cluster with no other room" with scenarios {
+test "a stand-in takes a fragment of every line, when no other node could" with scenarios {
   drill = "--racks 7 --nodes-per-rack 1 --grids 1000 --fragment-size 1"
   stdout = """
     Failed disks     r3n0

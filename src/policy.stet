@@ -20,8 +20,7 @@ pub type Aim = least_traffic | safe_homes | safe_layout
 pub type Policy {
   aim: Aim,
   failed: Set<NodeId>,
-  // The spare that replaces each failed disk, if they all have one.
-  stand_ins: Map<NodeId, NodeId>?,
+  stand_ins: Map<NodeId, NodeId>?,  // The spare for each failed disk, if they all have one.
 
   // If every fragment of a drawn grid could return to its rack, the racks that need spares for it.
   crowded: Set<Size>? = none,
