@@ -48,8 +48,7 @@ test "a rack is rebuilt over a sound network, with just the traffic that was pla
 
     """
   with_tool(() => {
-    expect run_command("{small_rack_failure()} --plan --loss 0 --duplicate 0 --late 0")
-      == CommandResult { stdout }
+    expect run_command("{small_rack_failure()} --plan {sound_network}") == CommandResult { stdout }
   })
 }
 
@@ -82,7 +81,7 @@ test "a grid is restored on nine working nodes, where the cheapest homes would s
     r0n2 r0n0 r2n1 r1n1 r1n2 r2n3 r2n0
     """
   with_tool(() => {
-    result = run_layout(text, "--nodes-per-rack 4 --fail r1n2 --fail r2n0 --fail r2n3")
+    result = run_layout(text, "--fail r1n2 --fail r2n0 --fail r2n3", nodes_per_rack: 4)
     expect result.stdout.contains("Restored         11 fragments") and result.exit_code == 0
   })
 }
@@ -161,11 +160,13 @@ test "drills that can't be run are refused" with scenarios {
   })
 }
 
-// Runs a drill from this layout, on three racks with a sound network.
-fn run_layout(text: Str, arguments: Str) -> CommandResult {
+const sound_network = "--loss 0 --duplicate 0 --late 0"
+
+// Runs a drill from this layout, with fragments of 100 bytes and a sound network.
+fn run_layout(text: Str, arguments: Str, racks: Int = 3, nodes_per_rack: Int = 3) -> CommandResult {
   write_file("layout.txt", text)
-  sound = "--fragment-size 100 --loss 0 --duplicate 0 --late 0"
-  run_command("--layout layout.txt --racks 3 {sound} {arguments}")
+  nodes = "--racks {racks} --nodes-per-rack {nodes_per_rack}"
+  run_command("--layout layout.txt {nodes} --fragment-size 100 {sound_network} {arguments}")
 }
 
 const safe_grid = "r0n0 r1n0 r1n1\nr1n0 r1n1 r2n0\nr2n0 r2n1 r0n1\n"
@@ -193,7 +194,7 @@ test "the cheapest repairs can leave a rack-safe layout exposed" with scenarios 
 
     """
   with_tool(() => {
-    expect run_layout("{safe_grid}\n{exposed_grid}", "--nodes-per-rack 3 --fail r0n0 --plan")
+    expect run_layout("{safe_grid}\n{exposed_grid}", "--fail r0n0 --plan")
       == CommandResult { stdout }
   })
 }
@@ -309,8 +310,8 @@ test "a fragment returns to its rack if that's safe, or else goes to one that is
 
     """
   with_tool(() => {
-    arguments = "--nodes-per-rack 3 --fail r0n0 --rack-safe --plan"
-    expect run_layout("{safe_grid}\n{exposed_grid}", arguments) == CommandResult { stdout }
+    expect run_layout("{safe_grid}\n{exposed_grid}", "--fail r0n0 --rack-safe --plan")
+      == CommandResult { stdout }
   })
 }
 
@@ -351,7 +352,7 @@ test "the homes that are already planned count toward a rack's safety" with scen
 
     """
   with_tool(() => {
-    expect run_layout(text, "--nodes-per-rack 3 --fail r0 --rack-safe --plan")
+    expect run_layout(text, "--fail r0 --rack-safe --plan")
       == CommandResult { exit_code: 1, stdout }
   })
 }
@@ -382,7 +383,7 @@ test "a layout can be checked without failing anything, and exposure isn't an er
 
     """
   with_tool(() => {
-    expect run_layout(text, "--nodes-per-rack 2 --fail-random 0 --rack-safe")
+    expect run_layout(text, "--fail-random 0 --rack-safe", nodes_per_rack: 2)
       == CommandResult { stdout }
   })
 }
@@ -411,10 +412,8 @@ test "a repair that was only planned doesn't make its grid safe" with scenarios 
 
     """
   with_tool(() => {
-    expect run_layout(
-      safe_grid,
-      "--nodes-per-rack 3 --fail r0n0 --rack-safe --plan --time-limit 0ms",
-    ) == CommandResult { exit_code: 1, stdout }
+    expect run_layout(safe_grid, "--fail r0n0 --rack-safe --plan --time-limit 0ms")
+      == CommandResult { exit_code: 1, stdout }
   })
 }
 
@@ -432,7 +431,7 @@ test "a spare isn't there yet when the fragments are laid out, or when the disks
     expect run_command("--spare r1 --fail r1n6") == refusal("there's no node or rack called r1n6")
     expect run_command("--spare r1 --fail-random 25")
       == refusal("can't fail 25 of 24 working disks")
-    expect run_layout("r0n0 r1n0\nr1n6 r0n0\n", "--spare r1")
+    expect run_layout("r0n0 r1n0\nr1n6 r0n0\n", "--spare r1", nodes_per_rack: 6)
       == refusal("line 2 of the layout: there's no node called r1n6")
     expect run_command("--racks 1 --spare r0")
       == refusal("it takes 7 nodes to keep a row's or a column's fragments apart")
@@ -450,23 +449,16 @@ test "a spare isn't there yet when the fragments are laid out, or when the disks
 test "spares work in a rack that has failed, and house what would be short of homes"
     with scenarios {
   with_tool(() => {
-    arguments = "--nodes-per-rack 1 --fail r0 --fail r2"
-    expect run_layout("r0n0 r1n0\nr1n0 r0n0\n", arguments).exit_code == 1
-    result = run_layout("r0n0 r1n0\nr1n0 r0n0\n", "{arguments} --spare r0 --plan")
+    text = "r0n0 r1n0\nr1n0 r0n0\n"
+    arguments = "--fail r0 --fail r2"
+    expect run_layout(text, arguments, nodes_per_rack: 1).exit_code == 1
+    result = run_layout(text, "{arguments} --spare r0 --plan", nodes_per_rack: 1)
     expect result.exit_code == 0 and result.stdout.contains("(1,1) to r0n1 by row")
     expect result.stdout.contains("\n  on spares      2 fragments, 200 bytes\n")
 
-    late = run_layout("r0n0 r1n0\nr1n0 r0n0\n", "{arguments} --spare r0 --time-limit 0ms")
+    late = run_layout(text, "{arguments} --spare r0 --time-limit 0ms", nodes_per_rack: 1)
     expect late.stdout.contains("\n  on spares      0 fragments, 0 bytes\n")
   })
-}
-
-// Runs a drill from this layout, with three nodes in each of that many racks, and lists the
-// repairs.
-fn plan_layout(text: Str, racks: Int, arguments: Str) -> CommandResult {
-  write_file("layout.txt", text)
-  sound = "--fragment-size 100 --loss 0 --duplicate 0 --late 0"
-  run_command("--layout layout.txt --racks {racks} --nodes-per-rack 3 --plan {sound} {arguments}")
 }
 
 const diagonal_grid = "r0n0 r1n0 r2n0\nr1n1 r2n1 r0n0\nr2n2 r0n0 r1n2\n"
@@ -495,7 +487,7 @@ test "a failed disk is rebuilt onto a spare" with scenarios {
 
     """
   with_tool(() => {
-    expect plan_layout(diagonal_grid, 3, "--fail r0n0 --spare r0") == CommandResult { stdout }
+    expect run_layout(diagonal_grid, "--fail r0n0 --spare r0 --plan") == CommandResult { stdout }
   })
 }
 
@@ -523,7 +515,8 @@ test "a spare comes first, even if that sends more between racks" with scenarios
 
     """
   with_tool(() => {
-    expect plan_layout(diagonal_grid, 4, "--fail r0n0 --spare r3") == CommandResult { stdout }
+    expect run_layout(diagonal_grid, "--fail r0n0 --spare r3 --plan", racks: 4)
+      == CommandResult { stdout }
   })
 }
 
@@ -554,7 +547,7 @@ test "among the spares, the cheapest and then the least used comes first" with s
     """
   with_tool(() => {
     text = "{diagonal_grid}\nr1n0 r0n0 r2n1\nr0n0 r2n0 r1n1\nr2n1 r1n2 r0n1\n"
-    expect plan_layout(text, 4, "--fail r0n0 --spare r3 --spare r1 --spare r1")
+    expect run_layout(text, "--fail r0n0 --spare r3 --spare r1 --spare r1 --plan", racks: 4)
       == CommandResult { stdout }
   })
 }
@@ -584,7 +577,7 @@ test "a failed rack is rebuilt onto a spare in its place" with scenarios {
     """
   with_tool(() => {
     text = "r0n0 r0n1 r1n0\nr1n0 r2n0 r2n1\nr2n1 r1n0 r0n2\n"
-    expect plan_layout(text, 3, "--fail r1 --spare r1") == CommandResult { stdout }
+    expect run_layout(text, "--fail r1 --spare r1 --plan") == CommandResult { stdout }
   })
 }
 
@@ -613,7 +606,7 @@ test "a repair that was only planned isn't on its spare" with scenarios {
 
     """
   with_tool(() => {
-    expect plan_layout(diagonal_grid, 3, "--fail r0n0 --spare r0 --time-limit 0ms")
+    expect run_layout(diagonal_grid, "--fail r0n0 --spare r0 --time-limit 0ms --plan")
       == CommandResult { exit_code: 1, stdout }
   })
 }
@@ -642,8 +635,7 @@ test "a drawn grid is rebuilt onto a spare in the failed disk's rack" with scena
     """
   with_tool(() => {
     drill = "--rack-safe --grids 2 --rows 3 --columns 3 --fragment-size 100 --seed 11"
-    sound = "--loss 0 --duplicate 0 --late 0"
-    expect run_command("{drill} --fail-random 1 --spare r2 --plan {sound}")
+    expect run_command("{drill} --fail-random 1 --spare r2 --plan {sound_network}")
       == CommandResult { stdout }
   })
 }
@@ -652,7 +644,7 @@ test "a tie between spares goes to the lower rack, even if all its own nodes hav
     with scenarios {
   with_tool(() => {
     for spares in ["--spare r0 --spare r3", "--spare r3 --spare r0"] {
-      result = plan_layout(diagonal_grid, 4, "--fail r0 {spares}")
+      result = run_layout(diagonal_grid, "--fail r0 {spares} --plan", racks: 4)
       expect result.stdout.starts_with("grid 0 stage 1: (0,0) to r0n3 by row")
     }
   })
@@ -662,7 +654,7 @@ test "safety chooses among the spares, and then the fragment's former rack does"
   with_tool(() => {
     // In r1, the fragment closes a rectangle.
     for (spares, home) in [("--spare r2", "r2n3"), ("--spare r2 --spare r0", "r0n3")] {
-      result = plan_layout(safe_grid, 3, "--rack-safe --fail r0n0 --spare r1 {spares}")
+      result = run_layout(safe_grid, "--rack-safe --fail r0n0 --spare r1 {spares} --plan")
       expect result.stdout.contains("(0,0) to {home} ")
         and result.stdout.contains("1 before, 1 after")
     }
@@ -704,7 +696,7 @@ test "with --rack-safe, a safe home comes before a spare" with scenarios {
 
     """
   with_tool(() => {
-    expect plan_layout(safe_grid, 3, "--rack-safe --fail r0n0 --spare r1")
+    expect run_layout(safe_grid, "--rack-safe --fail r0n0 --spare r1 --plan")
       == CommandResult { stdout }
   })
 }
@@ -731,7 +723,7 @@ test "without it, the spare comes first" with scenarios {
 
     """
   with_tool(() => {
-    expect plan_layout(safe_grid, 3, "--fail r0n0 --spare r1") == CommandResult { stdout }
+    expect run_layout(safe_grid, "--fail r0n0 --spare r1 --plan") == CommandResult { stdout }
   })
 }
 
@@ -759,7 +751,7 @@ test "a spare takes fragments for as long as its rack stays safe" with scenarios
 
     """
   with_tool(() => {
-    expect plan_layout(text, 3, "--rack-safe --fail r0n0 --spare r1") == CommandResult { stdout }
+    expect run_layout(text, "--rack-safe --fail r0n0 --spare r1 --plan") == CommandResult { stdout }
   })
 }
 
@@ -787,10 +779,13 @@ test "if no home is safe, a spare is still first" with scenarios {
 
     """
   with_tool(() => {
-    write_file("layout.txt", "r1n0 r0n3 r1n1\nr0n1 r0n0 r1n2\nr1n2 r0n2 r1n0\n")
-    drill = "--layout layout.txt --racks 2 --nodes-per-rack 4 --fragment-size 100 --rack-safe"
-    expect run_command("{drill} --fail r0n0 --spare r1 --plan --loss 0 --duplicate 0 --late 0")
-      == CommandResult { stdout }
+    text = "r1n0 r0n3 r1n1\nr0n1 r0n0 r1n2\nr1n2 r0n2 r1n0\n"
+    expect run_layout(
+      text,
+      "--rack-safe --fail r0n0 --spare r1 --plan",
+      racks: 2,
+      nodes_per_rack: 4,
+    ) == CommandResult { stdout }
   })
 }
 
@@ -839,7 +834,7 @@ test "each fragment goes to the spare that stands in for its disk" with scenario
 
     """
   with_tool(() => {
-    expect plan_layout(text, 3, "--fail r0n0 --fail r1n0 --spare r0 --spare r1")
+    expect run_layout(text, "--fail r0n0 --fail r1n0 --spare r0 --spare r1 --plan")
       == CommandResult { stdout }
   })
 }
@@ -871,7 +866,7 @@ test "a rack's spares stand in for its failed disks in order" with scenarios {
 
     """
   with_tool(() => {
-    expect run_layout(text, "--nodes-per-rack 2 --rack-safe --fail r1 --spare r1 --spare r1 --plan")
+    expect run_layout(text, "--rack-safe --fail r1 --spare r1 --spare r1 --plan", nodes_per_rack: 2)
       == CommandResult { stdout }
   })
 }
@@ -902,7 +897,7 @@ test "an extra spare gets nothing, and with --rack-safe an exposed grid has no s
 
     """
   with_tool(() => {
-    expect plan_layout(text, 3, "--rack-safe --fail r0n0 --spare r0 --spare r0")
+    expect run_layout(text, "--rack-safe --fail r0n0 --spare r0 --spare r0 --plan")
       == CommandResult { stdout }
   })
 }
@@ -928,8 +923,7 @@ test "a stand-in takes a fragment of every line, when no other node could" with 
 
     """
   with_tool(() => {
-    expect run_command("{drill} --fail r3 --spare r3 --loss 0 --duplicate 0 --late 0")
-      == CommandResult { stdout }
+    expect run_command("{drill} --fail r3 --spare r3 {sound_network}") == CommandResult { stdout }
   })
 }
 
