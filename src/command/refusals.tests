@@ -36,10 +36,14 @@ test "a layout is refused if it's faulty or unreadable, or if its shape is given
       == refusal("line 2 of the layout: there's no node called \"r\u{fffd}\"")
 
     // These are refused even if they agree with the file, or with the default.
+    shape_refused =
+      refusal("--grids, --rows and --columns can't be used with --layout, which sets them")
     for option in ["--grids 1", "--grids 100", "--rows 2", "--rows 6", "--columns 6"] {
-      expect run_layout(safe_grid, option)
-        == refusal("--grids, --rows and --columns can't be used with --layout, which sets them")
+      expect run_layout(safe_grid, option) == shape_refused
     }
+
+    write_file("layout.txt", "r0n0 r0n1 r1n0\nr2n0 r0n0 r0n1\nr1n0 r2n1 r0n0\n")
+    expect run_command("--layout layout.txt --rows 2") == shape_refused
 
     write_file("layout.txt", safe_grid)
     expect run_command("--layout layout.txt --fragment-size 281474976710656")

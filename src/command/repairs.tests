@@ -87,3 +87,98 @@ test "a seed repeats its run" with scenarios {
     expect run_command("{small} --seed 6 --plan") != first
   })
 }
+
+test "a fragment that no working node may hold is short of a home, and the rest are restored"
+    with scenarios {
+  text = "r0n0 r0n1 r1n0\nr1n1 r0n0 r0n1\n\nr0n0 r0n1 r1n0\nr1n0 r1n1 r0n1\n"
+  stdout = """
+    grid 0 stage 1: (1,1) to r1n0 by row from r1n1 r0n1
+    grid 1 stage 1: (0,0) to r1n1 by column from r1n0
+
+    Failed disks     r0n0
+    Lost             3 fragments, 300 bytes
+    Restored         2 fragments, 200 bytes
+    Chained repairs  none
+    Unrecoverable    0 fragments, 0 bytes in 0 grids
+    Short of homes   1 fragment, 100 bytes
+    Rack-safe grids  2 before, 2 after
+    Worst rack       none
+
+    Within racks       200 bytes
+    Between racks      100 bytes
+      as planned       100 bytes
+      if not combined  100 bytes
+    Busiest link       r0, 100 bytes
+    Messages           10 sent, 0 lost, 0 duplicated, 0 late
+
+    grid 0 is short of homes: (0,0)
+
+    """
+  with_tool(() => {
+    expect run_layout(text, "--fail r0n0 --plan", racks: 2, nodes_per_rack: 2)
+      == CommandResult { exit_code: 1, stdout }
+  })
+}
+
+test "a chain of repairs finishes on as few nodes as a row has fragments" with scenarios {
+  text = "r2n1 r0n0 r0n1\nr2n0 r0n1 r1n1\n"
+  stdout = """
+    grid 0 stage 1: (0,0) to r1n0 by row from r0n0 r0n1
+    grid 0 stage 1: (1,2) to r1n0 by column from r0n1
+    grid 0 stage 2: (1,0) to r0n0 by row from r0n1 r1n0
+
+    Failed disks     r1n1 r2n0 r2n1
+    Lost             3 fragments, 300 bytes
+    Restored         3 fragments, 300 bytes
+    Chained repairs  1, in chains of up to 2
+    Unrecoverable    0 fragments, 0 bytes in 0 grids
+    Rack-safe grids  1 before, 1 after
+    Worst rack       none
+
+    Within racks       200 bytes
+    Between racks      300 bytes
+      as planned       300 bytes
+      if not combined  400 bytes
+    Busiest link       r0, 300 bytes
+    Messages           16 sent, 0 lost, 0 duplicated, 0 late
+
+    """
+  with_tool(() => {
+    expect run_layout(text, "--fail r2 --fail r1n1 --plan", nodes_per_rack: 2)
+      == CommandResult { stdout }
+  })
+}
+
+test "chained repairs finish one at a time, when messages are lost, doubled and late"
+    with scenarios {
+  text = "r0n0 r0n1 r1n0\nr2n0 r0n0 r0n1\nr1n0 r2n1 r0n0\n"
+  stdout = """
+    grid 0 stage 1: (0,0) to r1n1 by column from r2n0 r1n0
+    grid 0 stage 1: (2,2) to r1n2 by row from r1n0 r2n1
+    grid 0 stage 2: (0,1) to r1n2 by row from r1n1 r1n0
+    grid 0 stage 2: (1,2) to r1n1 by column from r1n0 r1n2
+    grid 0 stage 3: (1,1) to r1n0 by row from r2n0 r1n1
+
+    Failed disks     r0n0 r0n1 r0n2
+    Lost             5 fragments, 500 bytes
+    Restored         5 fragments, 500 bytes
+    Chained repairs  3, in chains of up to 3
+    Unrecoverable    0 fragments, 0 bytes in 0 grids
+    Rack-safe grids  1 before, 0 after
+    Worst rack       r1, 1 grid
+
+    Within racks       1,800 bytes
+    Between racks      600 bytes
+      as planned       300 bytes
+      if not combined  300 bytes
+    Busiest link       r1, 600 bytes
+    Messages           63 sent, 17 lost, 46 duplicated, 19 late
+
+    """
+  with_tool(() => {
+    write_file("layout.txt", text)
+    drill = "--layout layout.txt --racks 3 --nodes-per-rack 3 --fragment-size 100 --fail r0"
+    expect run_command("{drill} --plan --loss 30 --duplicate 100 --late 20 --parallel 1")
+      == CommandResult { stdout }
+  })
+}

@@ -156,3 +156,72 @@ test "a spare in another rack doesn't make drawn grids less safe" with scenarios
     }
   })
 }
+
+test "a grid passes over a spare, if it's rack-safe only with the homes it would have without one"
+    with scenarios {
+  text = "r1n0 r0n1 r0n0\nr0n2 r1n0 r1n2\nr1n2 r0n2 r0n1\n"
+  stdout = """
+    grid 0 stage 1: (1,0) to r0n0 by row from r1n0 r1n2
+    grid 0 stage 1: (2,1) to r1n1 by row from r1n2 r0n1
+
+    Failed disks     r0n2
+    Lost             2 fragments, 200 bytes
+    Restored         2 fragments, 200 bytes
+      on spares      0 fragments, 0 bytes
+    Chained repairs  none
+    Unrecoverable    0 fragments, 0 bytes in 0 grids
+    Rack-safe grids  0 before, 1 after
+    Worst rack       none
+
+    Within racks       200 bytes
+    Between racks      200 bytes
+      as planned       200 bytes
+      if not combined  300 bytes
+    Busiest link       r0, 200 bytes
+    Messages           12 sent, 0 lost, 0 duplicated, 0 late
+
+    """
+  with_tool(() => {
+    expect run_layout(text, "--rack-safe --fail r0n2 --spare r1 --plan", racks: 2)
+      == CommandResult { stdout }
+  })
+}
+
+test "a drawn grid passes over a spare, to leave each fragment a way back to its own rack"
+    with scenarios {
+  stdout = """
+    grid 0 stage 1: (0,3) to r3n0 by column from r2n1 r1n0 r0n2 r1n3 r3n1 r2n0
+    grid 0 stage 1: (3,5) to r3n1 by row from r3n3 r2n2 r1n0 r0n2 r2n1 r1n1
+    grid 0 stage 1: (4,5) to r0n4 by row from r3n0 r2n3 r2n0 r1n3 r3n1 r1n2
+    grid 0 stage 1: (5,2) to r0n4 by row from r1n0 r0n2 r3n1 r1n1 r2n2 r3n0
+    grid 0 stage 1: (6,4) to r0n4 by row from r0n2 r3n0 r3n1 r2n0 r1n1 r2n3
+    grid 0 stage 2: (0,2) to r0n2 by row from r2n0 r1n3 r3n0 r1n2 r2n3 r0n1
+    grid 0 stage 2: (2,5) to r0n2 by column from r2n3 r1n2 r3n1 r0n4 r2n2 r1n1
+    grid 0 stage 3: (1,2) to r3n0 by column from r0n2 r2n1 r1n0 r2n0 r0n4 r3n1
+    grid 0 stage 3: (2,4) to r3n0 by row from r0n1 r3n3 r2n1 r1n0 r0n2 r2n2
+    grid 0 stage 4: (1,4) to r0n2 by row from r1n3 r0n1 r3n0 r2n1 r1n2 r3n3
+
+    Failed disks     r0n0 r0n3 r3n2
+    Lost             10 fragments, 1,000 bytes
+    Restored         10 fragments, 1,000 bytes
+      on spares      3 fragments, 300 bytes
+    Chained repairs  5, in chains of up to 4
+    Unrecoverable    0 fragments, 0 bytes in 0 grids
+    Rack-safe grids  1 before, 1 after
+    Worst rack       none
+
+    Within racks       3,000 bytes
+    Between racks      3,000 bytes
+      as planned       3,000 bytes
+      if not combined  5,100 bytes
+    Busiest link       r0, 2,200 bytes
+    Messages           140 sent, 0 lost, 0 duplicated, 0 late
+
+    """
+  with_tool(() => {
+    drill = "--rack-safe --nodes-per-rack 4 --grids 1 --fragment-size 100 --seed 15"
+    failures = "--fail r0n0 --fail r0n3 --fail r3n2"
+    expect run_command("{drill} {failures} --spare r0 --plan {sound_network}")
+      == CommandResult { stdout }
+  })
+}

@@ -131,3 +131,68 @@ test "replacing each failed disk puts every rebuilt fragment on a spare" with sc
     }
   })
 }
+
+test "a fragment goes to its stand-in even in a grid that's unrecoverable" with scenarios {
+  text = "r0n0 r0n1 r1n0\nr0n1 r0n0 r2n0\nr1n0 r2n0 r0n1\n"
+  stdout = """
+    grid 0 stage 1: (2,2) to r0n3 by row from r1n0 r2n0
+
+    Failed disks     r0n0 r0n1
+    Lost             5 fragments, 500 bytes
+    Restored         1 fragment, 100 bytes
+      on spares      1 fragment, 100 bytes
+    Chained repairs  none
+    Unrecoverable    4 fragments, 400 bytes in 1 grid
+    Rack-safe grids  0 before, 0 after
+    Worst rack       none
+
+    Within racks       0 bytes
+    Between racks      200 bytes
+      as planned       200 bytes
+      if not combined  200 bytes
+    Busiest link       r0, 200 bytes
+    Messages           6 sent, 0 lost, 0 duplicated, 0 late
+
+    grid 0 is unrecoverable: (0,0) (0,1) (1,0) (1,1)
+
+    """
+  with_tool(() => {
+    expect run_layout(text, "--fail r0 --spare r0 --spare r0 --plan", nodes_per_rack: 2)
+      == CommandResult { exit_code: 1, stdout }
+  })
+}
+
+test "a stand-in brings back a default layout that's drawn on the fewest nodes" with scenarios {
+  stdout = """
+    grid 0 stage 1: (0,0) to r1n2 by row from r0n0 r1n1 r0n1
+    grid 0 stage 1: (1,2) to r1n2 by row from r1n1 r0n1 r0n0
+    grid 0 stage 1: (2,3) to r1n2 by row from r0n0 r1n1 r0n1
+    grid 0 stage 1: (3,1) to r1n2 by row from r0n1 r0n0 r1n1
+    grid 1 stage 1: (0,0) to r1n2 by row from r0n1 r1n1 r0n0
+    grid 1 stage 1: (1,2) to r1n2 by row from r0n1 r0n0 r1n1
+    grid 1 stage 1: (2,3) to r1n2 by row from r0n0 r1n1 r0n1
+    grid 1 stage 1: (3,1) to r1n2 by row from r1n1 r0n0 r0n1
+
+    Failed disks     r1n0
+    Lost             8 fragments, 800 bytes
+    Restored         8 fragments, 800 bytes
+      on spares      8 fragments, 800 bytes
+    Chained repairs  none
+    Unrecoverable    0 fragments, 0 bytes in 0 grids
+    Rack-safe grids  0 before, 0 after
+    Worst rack       r0, 2 grids
+
+    Within racks       1,600 bytes
+    Between racks      800 bytes
+      as planned       800 bytes
+      if not combined  1,600 bytes
+    Busiest link       r0, 800 bytes
+    Messages           64 sent, 0 lost, 0 duplicated, 0 late
+
+    """
+  with_tool(() => {
+    drill = "--grids 2 --rows 3 --columns 3 --racks 2 --nodes-per-rack 2 --fragment-size 100"
+    expect run_command("{drill} --seed 7 --fail r1n0 --spare r1 --plan {sound_network}")
+      == CommandResult { stdout }
+  })
+}
