@@ -1,16 +1,13 @@
 #!/bin/sh
 # Runs the built program, $PROGRAM, on drills that are large in each direction.
 set -eu
+. "$(dirname "$0")/helpers/drills.sh"
 
 # Runs a drill, and checks that it lost something and restored all of it.
 expect_restored() {
-  "$PROGRAM" "$@" > out || { echo "$*: exit code $?"; cat out; exit 1; }
-  lost=$(sed -n 's/^Lost  *//p' out)
-  restored=$(sed -n 's/^Restored  *//p' out)
-  if [ "$lost" != "$restored" ] || [ "$lost" = "0 fragments, 0 bytes" ]; then
-    echo "$*: lost '$lost', and restored '$restored'"
-    exit 1
-  fi
+  run_drill 0 "$@"
+  expect_line 'Lost  *[1-9]'
+  [ "$(row Restored)" = "$(row Lost)" ] || fail "not all that was lost is restored"
 }
 
 # One disk never has two fragments of a line, so its loss can always be repaired. A rack among
@@ -23,15 +20,11 @@ expect_restored --fail r0 --grids 20000 --rows 2 --columns 2 --fragment-size 16 
   --racks 1000 --nodes-per-rack 100
 expect_restored --fail r0n0 --loss 80 --duplicate 100 --late 50
 
-code=0
-"$PROGRAM" --fail r1 > out || code=$?
-[ "$code" = 1 ]
-grep -q '^grid [0-9]* is unrecoverable: ' out
+run_drill 1 --fail r1
+expect_line 'grid [0-9]* is unrecoverable: '
 
 # The default run prints what README.md shows. Its network is faulty, so this also pins the retries.
-code=0
-"$PROGRAM" > out || code=$?
-[ "$code" = 1 ]
+run_drill 1
 diff - out <<'END'
 Failed disks     r1n4 r1n5 r2n5
 Lost             640 fragments, 2,621,440 bytes
