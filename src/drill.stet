@@ -147,7 +147,7 @@ pub fn Drill.run(self) -> Outcome {
   }
 
   // With enough nodes, every other lost fragment has a repair.
-  claim if @has_enough_nodes() { result.losses.all(left => left.unplaced.is_empty()) }
+  claim if @has_enough_nodes() { result.losses.all(left => left.short_of_homes.is_empty()) }
 
   // The command reports success only if the whole backup is on working disks.
   claim if result.is_complete() {
@@ -247,7 +247,7 @@ fn Drill.plan(self) -> Plan {
   claim if @draws_for_safety() { result.safety_before.all(each => each is :rack_safe) }
   claim result.first.is_judged_by(result.safety_before)
   claim if @given is some(layouts) { result.first.layouts == layouts }
-  claim if @has_enough_nodes() { result.losses.all(left => left.unplaced.is_empty()) }
+  claim if @has_enough_nodes() { result.losses.all(left => left.short_of_homes.is_empty()) }
 
   working = @working_nodes()
   var plan = Plan { holdings: Map.of(working, id => (id, List<Cell>())) }
@@ -335,8 +335,8 @@ fn Plan.add_grid(
   claim @explains_losses()
   claim @safety_before == old @safety_before + [safety.assess(old homes)]
   claim if working.size >= old homes.shape.span()
-      and (old @losses).all(left => left.unplaced.is_empty()) {
-    @losses.all(left => left.unplaced.is_empty())
+      and (old @losses).all(left => left.short_of_homes.is_empty()) {
+    @losses.all(left => left.short_of_homes.is_empty())
   }
 
   @first = proof_only(@first.with_grid(homes))

@@ -1,26 +1,26 @@
 import ./fixtures { earliest_rounds, judge, node }
 import ./risks { Risks }
 
-// Small drills of every kind, from roomy clusters to those with no node to spare.
+// Small drills of every kind, from roomy clusters to those with just enough nodes.
 data Sample {
   racks: Few,
-  spare_slots: Spare,
+  extra_slots: UpToFive,
   rows: Side,
   columns: Side,
-  failures: Spare,
+  failures: UpToFive,
   max_running: Few,
   spares: Few?,
   seed: u16,
 }
 
 type Few = Int where 1 <= it <= 4
-type Spare = Int where 0 <= it <= 5
+type UpToFive = Int where 0 <= it <= 5
 type Side = Int where 2 <= it <= 5
 
 fn Sample.drill(self, faults: Faults, time_limit: Duration = 1h) -> Drill {
   cluster = Cluster {
     racks: @racks,
-    nodes_per_rack: max(@rows, @columns).ceil_div(@racks) + @spare_slots,
+    nodes_per_rack: max(@rows, @columns).ceil_div(@racks) + @extra_slots,
   }
 
   var rng = random.new(@seed)
@@ -59,7 +59,7 @@ fn default_drill() -> Drill {
 
 fn Outcome.accounts_for_every_fragment(self) -> Bool {
   var cells = (@restored + @unfinished).map(repair => repair.target)
-  for each in @losses { cells.append(each.unrecoverable + each.unplaced) }
+  for each in @losses { cells.append(each.unrecoverable + each.short_of_homes) }
   cells.size == @lost_count and Set.of(cells).size == @lost_count
 }
 
@@ -157,7 +157,7 @@ test "new homes work, and one is always found among as many nodes as a row and c
   expect outcome.restored.all(repair => not drill.failed.has(repair.home))
   working = drill.cluster.size() - drill.failed.size + drill.spares.size
   if working >= sample.rows + sample.columns - 1 {
-    expect outcome.losses.all(each => each.unplaced.is_empty())
+    expect outcome.losses.all(each => each.short_of_homes.is_empty())
   }
 }
 
@@ -233,7 +233,8 @@ test "a drawn grid is rack-safe again once it's restored, if every rack has thre
 fn expect_safe_again(drill: Drill) {
   outcome = drill.run()
   expect outcome.safety_before.all(safety => safety is :rack_safe)
-  expect outcome.losses.all(left => left.unplaced.is_empty()) and outcome.unfinished.is_empty()
+  expect outcome.losses.all(left => left.short_of_homes.is_empty())
+    and outcome.unfinished.is_empty()
   for grid, safety in outcome.safety_after {
     is_whole = outcome.losses.all(left => left.grid != grid)
     expect safety == if is_whole { :rack_safe } else { :unrecoverable }
@@ -532,7 +533,7 @@ test "when every failed disk is replaced, a rack-safe grid is restored to spares
     for grid, before in outcome.safety_before {
       if before is not :rack_safe { continue }
       expect outcome.restored.all(each => each.target.grid != grid or drill.spares.has(each.home))
-      expect outcome.losses.all(left => left.grid != grid or left.unplaced.is_empty())
+      expect outcome.losses.all(left => left.grid != grid or left.short_of_homes.is_empty())
       is_whole = outcome.losses.all(left => left.grid != grid)
       expect outcome.safety_after[grid] == if is_whole { :rack_safe } else { :unrecoverable }
     }

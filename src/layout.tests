@@ -1,16 +1,16 @@
 type Side = Int where 1 <= it <= 6
-type Spare = Int where 0 <= it <= 5
+type UpToFive = Int where 0 <= it <= 5
 
 fn has_no_repeats(homes: [NodeId?]) -> Bool { Set.of(homes).size == homes.size }
 
 test "scattering needs no more nodes than the longest line has members" (
   rows: Side,
   columns: Side,
-  spare: Spare,
+  extra_nodes: UpToFive,
   seed: u16,
 ) {
   var rng = random.new(seed)
-  cluster = Cluster { racks: 1, nodes_per_rack: max(rows, columns) + spare }
+  cluster = Cluster { racks: 1, nodes_per_rack: max(rows, columns) + extra_nodes }
   layout = scatter(0, Shape { rows, columns }, cluster, edit rng)
   expect layout.lost().is_empty()
   expect layout.homes.all(row => has_no_repeats(row))

@@ -7,10 +7,13 @@ import ./layout { Layout }
 pub data Losses {
   grid: Size,
   unrecoverable: List<Cell>,  // No order of row and column repairs would reach these.
-  unplaced: List<Cell>,  // Parity would do, but there's no home for these or for what they need.
+  // Parity would do, but there's no home for these or for what they need.
+  short_of_homes: List<Cell>,
 }
 
-pub spec fn Losses.has(self, cell: Cell) -> Bool { @unrecoverable.has(cell) or @unplaced.has(cell) }
+pub spec fn Losses.has(self, cell: Cell) -> Bool {
+  @unrecoverable.has(cell) or @short_of_homes.has(cell)
+}
 
 // The cells can be rebuilt in this order. When each one's turn comes, everything else that was lost
 // from its row is back, or else everything from its column.
@@ -59,7 +62,8 @@ pub fn diagnose(planned: Layout) -> Losses? {
   }
 
   claim if result is some(left) {
-    left.grid == planned.grid and not (left.unrecoverable.is_empty() and left.unplaced.is_empty())
+    left.grid == planned.grid
+      and not (left.unrecoverable.is_empty() and left.short_of_homes.is_empty())
   }
 
   // Only the fragments that no order of repairs would reach are called unrecoverable.
@@ -72,12 +76,12 @@ pub fn diagnose(planned: Layout) -> Losses? {
   claim if result is some(left) {
     every stuck: List<Cell> {
       if block_each_other(stuck) and stuck.all(cell => planned.lacks(cell)) {
-        stuck.all(cell => not left.unplaced.has(cell))
+        stuck.all(cell => not left.short_of_homes.has(cell))
       }
     }
   }
 
-  claim if result is some(left) and planned.is_stuck() { left.unplaced.is_empty() }
+  claim if result is some(left) and planned.is_stuck() { left.short_of_homes.is_empty() }
 
   lost = planned.lost()
   prove if planned.is_stuck() { block_each_other(lost) }
@@ -86,7 +90,11 @@ pub fn diagnose(planned: Layout) -> Losses? {
   unrecoverable = beyond_parity(lost, planned.shape)
   proof blocked_cells_stay_lost(unrecoverable, lost)
   blocked = Set.of(unrecoverable)
-  Losses { grid: planned.grid, unrecoverable, unplaced: lost.filter(cell => not blocked.has(cell)) }
+  Losses {
+    grid: planned.grid,
+    unrecoverable,
+    short_of_homes: lost.filter(cell => not blocked.has(cell)),
+  }
 }
 
 // Whether some order of repairs would bring back all of these cells of one grid.

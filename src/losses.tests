@@ -14,7 +14,7 @@ fn losses_after_planning(take layout: Layout, working: [NodeId]) -> Losses? {
 test "a lack of homes isn't blamed on the parity" {
   // Only a0 works, and it has a part of the first row. The second row's fragment can go there.
   losses = losses_after_planning(drawn(["-- -- a0", "-- a1 a2", "a3 a4 a5"]), [node(0, 0)])
-  expect losses == Losses { grid: 0, unrecoverable: [], unplaced: [cell(0, 0), cell(0, 1)] }
+  expect losses == Losses { grid: 0, unrecoverable: [], short_of_homes: [cell(0, 0), cell(0, 1)] }
 }
 
 test "a grid isn't short of homes if other choices would fit every fragment in" {
@@ -61,7 +61,7 @@ test "for every way to damage a small grid, the plan leaves only what no order c
     expected: Losses? = if stuck == 0 {
       none
     } else {
-      Losses { grid: 0, unrecoverable, unplaced: [] }
+      Losses { grid: 0, unrecoverable, short_of_homes: [] }
     }
 
     expect losses_after_planning(layout, nodes) == expected
@@ -88,7 +88,11 @@ fn longest_checked_chain(shape: Shape, lost: [Cell]) -> Size {
   expect repairs.size == rounds.size
   expect Map.of(repairs, repair => (repair.target, repair.stage)) == rounds
   expect diagnose(layout)
-    == if stuck.is_empty() { none } else { Losses { grid: 0, unrecoverable: stuck, unplaced: [] } }
+    == if stuck.is_empty() {
+      none
+    } else {
+      Losses { grid: 0, unrecoverable: stuck, short_of_homes: [] }
+    }
 
   rounds.values().max() else 0
 }

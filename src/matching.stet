@@ -25,7 +25,9 @@ pub fn Matching.home(self, cell: Cell) -> NodeId? {
 }
 
 // Whether the fragments could all do without this node.
-pub fn Matching.can_spare(edit self, node: NodeId) -> Bool { @way_to_vacancy([node]) is not none }
+pub fn Matching.can_do_without(edit self, node: NodeId) -> Bool {
+  @way_to_vacancy([node]) is not none
+}
 
 // Gives the fragment one of these nodes. Returns false, and changes nothing, if it can't fit.
 pub fn Matching.add(edit self, cell: Cell, take options: List<NodeId>) -> Bool {

@@ -80,7 +80,7 @@ pub fn Node.is_idle(self) -> Bool { @jobs.is_empty() }
 
 // For each repair, these messages ask any rack but the asker's for at most one piece. A helper is
 // asked only for what's in its own rack, so it has no need to ask another.
-pub spec fn spares_links(messages: [Envelope], asker: NodeId) -> Bool {
+pub spec fn asks_each_rack_once(messages: [Envelope], asker: NodeId) -> Bool {
   every sent in messages {
     if sent.message is :gather(request) {
       sent.to is :node(helper) and request.sources.all(source => source.node.rack == helper.rack)
@@ -119,7 +119,7 @@ pub fn Node.receive(edit self, envelope: Envelope) -> List<Envelope> {
   }
 
   claim result.all(sent => sent.message is not :rebuild(_))
-  claim spares_links(result, @id)
+  claim asks_each_rack_once(result, @id)
 
   job = match envelope.message {
     :rebuild(request) if @disk.has(request.target) => {
@@ -143,11 +143,11 @@ pub fn Node.tick(edit self) -> List<Envelope> {
   claim @original == old @original and identical(@disk, old @disk)
   claim @is_idle() == (old self).is_idle()
   claim every cell: Cell { @is_given(cell) == (old self).is_given(cell) }
-  claim result.all(sent => sent.message is :gather(_)) and spares_links(result, @id)
+  claim result.all(sent => sent.message is :gather(_)) and asks_each_rack_once(result, @id)
 
   var questions = List<Envelope>()
   for _, edit job in @jobs {
-    invariant spares_links(questions, @id)
+    invariant asks_each_rack_once(questions, @id)
     invariant every sent in questions {
       sent.message is :gather(request) and not _rest.has(request.target)
     }
@@ -232,7 +232,7 @@ fn Job.is_complete(self) -> Bool {
 // whole.
 fn Job.questions(self, asker: NodeId) -> List<Envelope> {
   claim result.all(sent => sent.message is :gather(request) and request.target == @request.target)
-  claim spares_links(result, asker)
+  claim asks_each_rack_once(result, asker)
 
   missing = @request.sources.filter(source => not @sum.positions.has(source.position))
   groups = missing.group_by(source => {

@@ -47,7 +47,7 @@ fn results(drill: Drill, outcome: Outcome) -> List<List<Text>> {
     ["Unrecoverable", "{amount(unrecoverable, size)} in {broken_grids.with_noun("grid", "grids")}"],
   ])
 
-  unplaced = outcome.losses.sum(each => each.unplaced.size)
+  unplaced = outcome.losses.sum(each => each.short_of_homes.size)
   if unplaced > 0 { rows.push(["Short of homes", amount(unplaced, size)]) }
   if not outcome.unfinished.is_empty() {
     rows.push(["Out of time", amount(outcome.unfinished.size, size)])
@@ -97,8 +97,8 @@ fn explain(losses: Losses) -> Text {
     text.add("grid {losses.grid} is unrecoverable: {cell_list(losses.unrecoverable)}\n")
   }
 
-  if not losses.unplaced.is_empty() {
-    text.add("grid {losses.grid} is short of homes: {cell_list(losses.unplaced)}\n")
+  if not losses.short_of_homes.is_empty() {
+    text.add("grid {losses.grid} is short of homes: {cell_list(losses.short_of_homes)}\n")
   }
 
   text

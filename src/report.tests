@@ -36,9 +36,9 @@ fn mixed_outcome() -> Outcome {
       Losses {
         grid: 4,
         unrecoverable: [cell(0, 0), cell(0, 1), cell(1, 0), cell(1, 1)],
-        unplaced: [],
+        short_of_homes: [],
       },
-      Losses { grid: 7, unrecoverable: [], unplaced: [cell(2, 1)] },
+      Losses { grid: 7, unrecoverable: [], short_of_homes: [cell(2, 1)] },
     ],
     traffic: Traffic {
       sent: 40,

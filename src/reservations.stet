@@ -66,10 +66,10 @@ pub fn make_way(
 
   own_lines =
     Axis.all.map(axis => layout.shape.line_through(target, axis)).filter(line => lines.has(line))
-  free = allowed.filter(node => own_lines.all(line => lines[line].can_spare(node)))
+  free = allowed.filter(node => own_lines.all(line => lines[line].can_do_without(node)))
   home = free.min_by(rank) else panic("the target had a home of its own")
   for line in own_lines {
-    if not lines[line].add(target, [home]) { panic("its line can spare that node") }
+    if not lines[line].add(target, [home]) { panic("its line can do without that node") }
   }
 
   reserved = settle(turns, edit lines)
@@ -90,7 +90,7 @@ fn fit_in(
     for turn in next_stage(layout.shape, left) {
       if turn.cell == held_back { continue }
       edit before = lines.get_or_insert(turn.completes, Matching.new())
-      usable = options(layout, turn.cell, working).filter(node => before.can_spare(node))
+      usable = options(layout, turn.cell, working).filter(node => before.can_do_without(node))
       if lines.get_or_insert(turn.crosses, Matching.new()).add(turn.cell, usable) {
         fitted.add(turn.cell)
         turns.push(turn)
@@ -107,7 +107,10 @@ fn settle(turns: [Turn], edit lines: Map<Line, Matching>) -> Map<Cell, NodeId> {
   var homes = Map<Cell, NodeId>()
   for turn in turns.reversed() {
     home = lines[turn.crosses].home(turn.cell) else panic("a fragment that fits has a node")
-    if not lines[turn.completes].add(turn.cell, [home]) { panic("its line can spare that node") }
+    if not lines[turn.completes].add(turn.cell, [home]) {
+      panic("its line can do without that node")
+    }
+
     homes[turn.cell] = home
   }
 
