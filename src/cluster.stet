@@ -36,27 +36,29 @@ pub fn Cluster.nodes(self) -> List<NodeId> {
   nodes
 }
 
-// Returns the node that's called r2n5, say, or all the nodes in r2. Any other name matches none.
-pub fn Cluster.named(self, name: Str) -> List<NodeId> {
-  @nodes().filter(node => name == node.text() or name == "r{node.rack}")
+// Finds the rack that's called r2, say.
+pub fn Cluster.rack_called(self, name: Str) -> Size? {
+  number_below(@racks, try name.strip_prefix("r"))
 }
 
-// Finds the rack that's called r2, say.
-pub fn Cluster.rack_called(self, name: Str) -> Size? { @node_called("{name}n0")?.rack }
-
-// Finds one node by its name, without looking through them all.
+// Finds the node that's called r2n5, say.
 pub fn Cluster.node_called(self, name: Str) -> NodeId? {
-  (rack, slot) = (try name.strip_prefix("r")).cut('n')
-  node = NodeId {
-    rack: try Size.of(try rack.parse_digits(10)),
-    slot: try Size.of(try (try slot).parse_digits(10)),
-  }
+  (rack, slot) = name.cut('n')
+  NodeId { rack: try @rack_called(rack), slot: try number_below(@nodes_per_rack, try slot) }
+}
 
-  if node.rack < @racks and node.slot < @nodes_per_rack and name == node.text() {
-    node
-  } else {
-    none
-  }
+// Returns the node with this name, or all the nodes in the rack with this name, or else no nodes.
+pub fn Cluster.nodes_called(self, name: Str) -> List<NodeId> {
+  if @node_called(name) is some(node) { return [node] }
+  rack = @rack_called(name) else return []
+  List.filled_by(@nodes_per_rack, slot => NodeId { rack, slot })
+}
+
+// Reads a number only as the report would write it, with no sign and no leading zero.
+fn number_below(limit: Count, digits: Str) -> Size? {
+  if digits.size > 1 and digits.starts_with("0") { return none }
+  number = try Size.of(try digits.parse_digits(10))
+  if number < limit { number } else { none }
 }
 
 expect Cluster { racks: 2, nodes_per_rack: 2 }.nodes().map(node => node.text()).join(" ")
@@ -64,9 +66,9 @@ expect Cluster { racks: 2, nodes_per_rack: 2 }.nodes().map(node => node.text()).
 
 test "a name means one node or one rack, and not those whose names start with it" {
   cluster = Cluster { racks: 12, nodes_per_rack: 12 }
-  expect cluster.named("r1n1") == [NodeId { rack: 1, slot: 1 }]
-  expect cluster.named("r1") == List.filled_by(12, slot => NodeId { rack: 1, slot })
-  expect cluster.named(each("", "r", "r12", "r1n12", "r1n", "1")).is_empty()
+  expect cluster.nodes_called("r1n1") == [NodeId { rack: 1, slot: 1 }]
+  expect cluster.nodes_called("r1") == List.filled_by(12, slot => NodeId { rack: 1, slot })
+  expect cluster.nodes_called(each("", "r", "r12", "r1n12", "r1n", "1", "r01", "r1n01")).is_empty()
 }
 
 test "a node is called by just the name that the report gives it" {
@@ -77,7 +79,7 @@ test "a node is called by just the name that the report gives it" {
   expect cluster.node_called(each("R1n1", "r1n1n1", "r99999999999999999999n0")) == none
 }
 
-test "so is a rack" {
+test "a rack is called by just the name that the report gives it" {
   cluster = Cluster { racks: 11, nodes_per_rack: 1 }
   expect cluster.rack_called("r0") == 0 and cluster.rack_called("r10") == 10
   expect cluster.rack_called(each("", "r", "1", "r11", "r01", "r+1", "R1", "r1n", "r1n0")) == none

@@ -117,7 +117,7 @@ fn Options.read_layout(self, cluster: Cluster) -> List<Layout>? {
 fn Options.failures(self, cluster: Cluster) -> Set<NodeId> {
   var failed = Set<NodeId>()
   for name in @named_failures {
-    nodes = cluster.named(name)
+    nodes = cluster.nodes_called(name)
     if nodes.is_empty() { fail invalid("there's no node or rack called {name}") }
     failed.extend(nodes)
   }
