@@ -4,8 +4,9 @@ part proofs/planner
 import ./cluster { NodeId }
 import ./grid { Axis, Cell }
 import ./layout { Layout }
+import ./ranking { Cost, Rank, Ranking }
 import ./reservations
-import ./risks { Rank, Risk, Risks }
+import ./risks { Risks }
 
 // One input of a repair: a member of the line, and the node that holds it.
 pub data Source { position: Size, node: NodeId }
@@ -43,32 +44,27 @@ pub type Guide =
 
 // The work that's planned is remembered from one grid to the next, so that it can be spread out.
 pub type Planner {
-  nodes: List<NodeId>,                  // Those that work.
-  working: Map<Size, List<NodeId>>,     // The same nodes, by rack.
+  working: List<NodeId>,
+  by_rack: Map<Size, List<NodeId>>,     // The same nodes.
   spares: Set<NodeId>,                  // Those of them that are spares.
   spare_racks: Set<Size>,               // The racks that have any.
   link_load: Map<Size, Int> = Map(),    // The pieces that will enter or leave each rack.
   node_load: Map<NodeId, Int> = Map(),  // The fragments that each node will be given.
 }
-  claim every rack, nodes in @working { nodes.all(node => node.rack == rack) }
+  claim every rack, nodes in @by_rack { nodes.all(node => node.rack == rack) }
 
 // A line whose other members all have homes.
 data Route { axis: Axis, sources: List<Source> }
-
-// Whether the home is reserved for another fragment, its rank, the pieces that cross between racks,
-// the load on the home's link, and the load on the home. Lower is better, and the first part that
-// differs decides.
-type Cost = (Bool, Rank, Int, Int, Int)
 
 pub fn Planner.new(working: [NodeId], spares: Set<NodeId> = Set()) -> Planner {
   claim every node: NodeId { result.can_use(node) == working.has(node) }
 
   spare_racks = Set.of(spares.map(node => node.rack))
-  Planner { nodes: working, working: working.group_by(node => node.rack), spares, spare_racks }
+  Planner { working, by_rack: working.group_by(node => node.rack), spares, spare_racks }
 }
 
 pub spec fn Planner.can_use(self, node: NodeId) -> Bool {
-  @working.get(node.rack) is some(nodes) and nodes.has(node)
+  @by_rack.get(node.rack) is some(nodes) and nodes.has(node)
 }
 
 // There's one repair for each fragment that has gained a home, and none for any other.
@@ -96,7 +92,7 @@ pub spec fn Planner.has_no_home_for(self, cell: Cell, layout: Layout) -> Bool {
 
 // Returns the layout that planning this grid next would lead to.
 pub fn Planner.rehearse(edit self, take layout: Layout, take guide: Guide) -> Layout {
-  claim identical(@working, old @working)
+  claim identical(@by_rack, old @by_rack)
 
   for repair in @plan(edit layout, guide) { @add_load(repair, -1) }  // That work won't be done.
   layout
@@ -113,17 +109,17 @@ pub fn Planner.plan(edit self, edit layout: Layout, take guide: Guide = :cheapes
     if layout.lacks(cell) { @must_leave(cell, layout) }
   }
 
-  claim identical(@working, old @working)
+  claim identical(@by_rack, old @by_rack)
 
   var reserved = if guide is :assigned(_) {
     Map<Cell, NodeId>()
   } else {
-    reservations.reserve(layout, @nodes)
+    reservations.reserve(layout, @working)
   }
 
   var repairs = List<Repair>(), stage = 1
   loop {
-    invariant layout.extends(old layout) and identical(@working, old @working)
+    invariant layout.extends(old layout) and identical(@by_rack, old @by_rack)
     invariant every repair in repairs { repair.follows(layout) and @can_use(repair.home) }
     invariant fills_gaps(repairs, old layout, layout)
 
@@ -157,7 +153,7 @@ fn Planner.plan_stage(
     }
   }
 
-  claim identical(@working, old @working)
+  claim identical(@by_rack, old @by_rack)
 
   // A stage reads only what existed when it began, which keeps the chains as short as they can be.
   before = copy layout
@@ -176,15 +172,15 @@ fn Planner.plan_stage(
     repair = if guide is :assigned(homes) {
       @repair_onto(homes[target], layout, target, routes, stage)
     } else {
-      risk = if edit guide is :safest(risks) { risks.of(target) } else { Risk {} }
+      ranking = if edit guide is :safest(risks) { risks.ranking_for(target) } else { Ranking {} }
       if guide is :safest(_) or not @spares.is_empty() {
-        reservations.make_way(edit reserved, layout, target, @nodes, home => {
-          risk.rank(home.rack, is_spare: @spares.has(home))
+        reservations.make_way(edit reserved, layout, target, @working, home => {
+          ranking.rank(home.rack, is_spare: @spares.has(home))
         })
       }
 
       needed = reservations.needed_by_neighbors(layout, target, reserved)
-      @cheapest_repair(layout, target, routes, needed, risk, stage) else continue
+      @cheapest_repair(layout, target, routes, needed, ranking, stage) else continue
     }
 
     layout.place(target, repair.home)
@@ -227,7 +223,7 @@ fn Planner.repair_onto(
     and @can_use(result.home)
   claim routes.any(route => route.axis == result.axis and route.sources == result.sources)
 
-  if not @working[home.rack].has(home) or layout.ruled_out(target).has(home) {
+  if not @by_rack[home.rack].has(home) or layout.ruled_out(target).has(home) {
     panic("an assigned home works, and has nothing else from the fragment's row or column")
   }
 
@@ -242,7 +238,7 @@ fn Planner.cheapest_repair(
   target: Cell,
   routes: [Route],
   needed: Set<NodeId>,
-  risk: Risk,
+  ranking: Ranking,
   stage: Size,
 ) -> Repair? {
   proved require layout.lacks(target) and not routes.is_empty()
@@ -260,7 +256,7 @@ fn Planner.cheapest_repair(
     invariant if best is none and tried > 0 { @has_no_home_for(target, layout) }
 
     source_racks = racks_of(route.sources)
-    for rack, nodes in @working {
+    for rack, nodes in @by_rack {
       invariant (best is none) == (lowest is none)
       invariant if best is none {
         every node: NodeId {
@@ -269,22 +265,29 @@ fn Planner.cheapest_repair(
       }
 
       has_spares = @spare_racks.has(rack)
-      top_rank = risk.rank(rack, is_spare: has_spares)
-      crossings = source_racks.size - if source_racks.has(rack) { 1 } else { 0 }
-      link_load = @link_load.get(rack) else 0
+      at_best = Cost {
+        is_reserved: false,
+        rank: ranking.rank(rack, is_spare: has_spares),
+        crossings: source_racks.size - if source_racks.has(rack) { 1 } else { 0 },
+        link_load: @link_load.get(rack) else 0,
+        node_load: 0,
+      }
 
       // Even an unused node in this rack wouldn't win, so there's no need to look at any.
-      if lowest is some(to_beat) and (false, top_rank, crossings, link_load, 0) >= to_beat {
-        continue
-      }
+      if lowest is some(to_beat) and at_best >= to_beat { continue }
 
       spec had_none = best is none
       for at, home in nodes {
         invariant if best is none { had_none }
         invariant if best is none { nodes[..at].all(node => layout.rules_out(target, node)) }
 
-        rank = if has_spares { risk.rank(rack, is_spare: @spares.has(home)) } else { top_rank }
-        cost = (needed.has(home), rank, crossings, link_load, @node_load.get(home) else 0)
+        cost = Cost {
+          ..at_best,
+          is_reserved: needed.has(home),
+          rank: Rank { ..at_best.rank, is_not_spare: not (has_spares and @spares.has(home)) },
+          node_load: @node_load.get(home) else 0,
+        }
+
         if lowest is some(to_beat) and cost >= to_beat { continue }
         if ruled_out.has(home) { continue }
         best = Repair { target, axis: route.axis, sources: route.sources, home, stage }
@@ -297,7 +300,7 @@ fn Planner.cheapest_repair(
 }
 
 fn Planner.add_load(edit self, repair: Repair, times: Int) {
-  claim identical(@working, old @working)
+  claim identical(@by_rack, old @by_rack)
 
   @node_load.get_or_insert(repair.home, 0) += times
   for rack in repair.remote_racks() {

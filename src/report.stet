@@ -47,8 +47,8 @@ fn results(drill: Drill, outcome: Outcome) -> List<List<Text>> {
     ["Unrecoverable", "{amount(unrecoverable, size)} in {broken_grids.with_noun("grid", "grids")}"],
   ])
 
-  unplaced = outcome.losses.sum(each => each.short_of_homes.size)
-  if unplaced > 0 { rows.push(["Short of homes", amount(unplaced, size)]) }
+  short_of_homes = outcome.losses.sum(each => each.short_of_homes.size)
+  if short_of_homes > 0 { rows.push(["Short of homes", amount(short_of_homes, size)]) }
   if not outcome.unfinished.is_empty() {
     rows.push(["Out of time", amount(outcome.unfinished.size, size)])
   }

@@ -8,7 +8,7 @@ import ./cluster { NodeId }
 import ./grid { Axis, Cell, Line, Shape }
 import ./layout { Layout }
 import ./matching { Matching }
-import ./risks { Rank }
+import ./ranking { Rank }
 
 // A fragment, the line in which it's the last one lost, and the other line that it's in.
 data Turn { cell: Cell, completes: Line, crosses: Line }

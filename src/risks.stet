@@ -6,6 +6,7 @@ import graph { UnionFind }
 import ./cluster { NodeId }
 import ./grid { Axis, Cell, Line }
 import ./layout { Layout }
+import ./ranking { Ranking }
 
 // What it takes for a rack to count as safe.
 pub type Caution =
@@ -23,17 +24,6 @@ pub type Risks {
   count: Size = 0,
   joined: UnionFind = UnionFind.new(),
   with_rings: Set<Size> = Set(),
-}
-
-// What one fragment has to consider. By default, no rack is better than another.
-pub data Risk { unsafe_racks: Set<Size> = Set(), former_rack: Size? = none }
-
-// Whether the home's rack would be unsafe, whether the home is other than a spare, and whether the
-// fragment would be new to that rack. Lower is better.
-pub type Rank = (Bool, Bool, Bool)
-
-pub fn Risk.rank(self, rack: Size, is_spare: Bool) -> Rank {
-  (@unsafe_racks.has(rack), not is_spare, @former_rack != rack)
 }
 
 pub fn Risks.new(first: Layout, failed: Set<NodeId>, caution: Caution = :usual) -> Risks {
@@ -78,7 +68,7 @@ fn Risks.number(edit self, cell: Cell, axis: Axis, rack: Size) -> Size {
   by_rack[rack]
 }
 
-pub fn Risks.of(edit self, cell: Cell) -> Risk {
+pub fn Risks.ranking_for(edit self, cell: Cell) -> Ranking {
   var unsafe_racks = copy @with_rings
   if @numbers.get(@first.shape.line_through(cell, :row)) is some(in_row)
       and @numbers.get(@first.shape.line_through(cell, :column)) is some(in_column) {
@@ -93,5 +83,5 @@ pub fn Risks.of(edit self, cell: Cell) -> Risk {
   }
 
   if @kept_place(cell) is some(rack) { unsafe_racks.swap_remove(rack) }
-  Risk { unsafe_racks, former_rack: @first.home(cell)?.rack }
+  Ranking { unsafe_racks, former_rack: @first.home(cell)?.rack }
 }
