@@ -36,7 +36,7 @@ pub spec fn Repair.follows(self, layout: Layout) -> Bool {
   layout.holds(@target, @home) and are_inputs(@sources, layout, @target, @axis)
 }
 
-// How one grid's homes are chosen.
+// How one grid's homes are chosen. The drill's Policy picks one for each grid.
 pub type Guide =
   | cheapest                     // A spare first, and then whatever sends the least.
   | safest(Risks)                // A safe rack before either of those.
@@ -55,6 +55,13 @@ pub type Planner {
 
 // A line whose other members all have homes.
 data Route { axis: Axis, sources: List<Source> }
+
+// A lost fragment that's ready for repair in this stage, by any of these routes.
+data Gap { target: Cell, routes: List<Route>, stage: Size } where not routes.is_empty()
+
+fn Gap.repair(self, route: Route, home: NodeId) -> Repair {
+  Repair { target: @target, axis: route.axis, sources: route.sources, home, stage: @stage }
+}
 
 pub fn Planner.new(working: [NodeId], spares: Set<NodeId> = Set()) -> Planner {
   claim every node: NodeId { result.can_use(node) == working.has(node) }
@@ -90,11 +97,13 @@ pub spec fn Planner.has_no_home_for(self, cell: Cell, layout: Layout) -> Bool {
   }
 }
 
-// Returns the layout that planning this grid next would lead to.
+// Returns the layout that planning this grid next would lead to, and leaves the loads as they were.
+// It plans for real and then takes the work back, since a copy of the planner would hold every node
+// in the cluster, and making one for each grid could cost far more than planning it.
 pub fn Planner.rehearse(edit self, take layout: Layout, take guide: Guide) -> Layout {
   claim identical(@by_rack, old @by_rack)
 
-  for repair in @plan(edit layout, guide) { @add_load(repair, -1) }  // That work won't be done.
+  for repair in @plan(edit layout, guide) { @add_load(repair, -1) }
   layout
 }
 
@@ -169,22 +178,9 @@ fn Planner.plan_stage(
     if layout.home(target) is not none { continue }
     routes = Axis.all.filter_map(axis => route_to(before, target, axis))
     if routes.is_empty() { continue }
-    repair = if guide is :assigned(homes) {
-      @repair_onto(homes[target], layout, target, routes, stage)
-    } else {
-      ranking = if edit guide is :safest(risks) { risks.ranking_for(target) } else { Ranking {} }
-      if guide is :safest(_) or not @spares.is_empty() {
-        reservations.make_way(edit reserved, layout, target, @working, home => {
-          ranking.rank(home.rack, is_spare: @spares.has(home))
-        })
-      }
-
-      needed = reservations.needed_by_neighbors(layout, target, reserved)
-      @cheapest_repair(layout, target, routes, needed, ranking, stage) else continue
-    }
-
+    gap = Gap { target, routes, stage }
+    repair = @choose_repair(gap, layout, edit reserved, edit guide) else continue
     layout.place(target, repair.home)
-    if edit guide is :safest(risks) { risks.add(target, repair.home.rack) }
     @add_load(repair, 1)
     repairs.push(repair)
   }
@@ -208,51 +204,75 @@ fn route_to(layout: Layout, target: Cell, axis: Axis) -> Route? {
   Route { axis, sources }
 }
 
-// Picks the line that sends the least between racks, for a home that's set already.
-fn Planner.repair_onto(
-  self,
-  home: NodeId,
-  layout: Layout,
-  target: Cell,
-  routes: [Route],
-  stage: Size,
-) -> Repair {
-  proved require layout.lacks(target) and not routes.is_empty()
-  claim result.target == target
-    and not layout.rules_out(target, result.home)
-    and @can_use(result.home)
-  claim routes.any(route => route.axis == result.axis and route.sources == result.sources)
+// The repair takes one of the gap's routes, to a working node that may be given the fragment.
+spec fn Planner.may_fill(self, gap: Gap, repair: Repair, layout: Layout) -> Bool {
+  repair.target == gap.target
+    and not layout.rules_out(gap.target, repair.home)
+    and @can_use(repair.home)
+    and gap.routes.any(route => route.axis == repair.axis and route.sources == repair.sources)
+}
 
-  if not @by_rack[home.rack].has(home) or layout.ruled_out(target).has(home) {
+// Picks a route and a home as the guide says, and has the guide remember the choice.
+fn Planner.choose_repair(
+  self,
+  gap: Gap,
+  layout: Layout,
+  edit reserved: Map<Cell, NodeId>,
+  edit guide: Guide,
+) -> Repair? {
+  proved require layout.lacks(gap.target)
+  claim if result is none { @has_no_home_for(gap.target, layout) }
+  claim if result is some(repair) { @may_fill(gap, repair, layout) }
+
+  match edit guide {
+    :assigned(homes) => @repair_onto(homes[gap.target], gap, layout)
+    :cheapest => @cheapest_repair(Ranking {}, gap, layout, edit reserved)
+    :safest(risks) => {
+      repair = try @cheapest_repair(risks.ranking_for(gap.target), gap, layout, edit reserved)
+      risks.add(gap.target, repair.home.rack)
+      repair
+    }
+  }
+}
+
+// Picks the line that sends the least between racks, for a home that's set already.
+fn Planner.repair_onto(self, home: NodeId, gap: Gap, layout: Layout) -> Repair {
+  proved require layout.lacks(gap.target)
+  claim @may_fill(gap, result, layout)
+
+  if not @by_rack[home.rack].has(home) or layout.ruled_out(gap.target).has(home) {
     panic("an assigned home works, and has nothing else from the fragment's row or column")
   }
 
-  route = routes.min_by(each => racks_of(each.sources).count(rack => rack != home.rack))
+  route = gap.routes.min_by(each => racks_of(each.sources).count(rack => rack != home.rack))
     else panic("there's a route")
-  Repair { target, axis: route.axis, sources: route.sources, home, stage }
+  gap.repair(route, home)
 }
 
+// Picks the route and the home with the lowest Cost.
 fn Planner.cheapest_repair(
   self,
-  layout: Layout,
-  target: Cell,
-  routes: [Route],
-  needed: Set<NodeId>,
   ranking: Ranking,
-  stage: Size,
+  gap: Gap,
+  layout: Layout,
+  edit reserved: Map<Cell, NodeId>,
 ) -> Repair? {
-  proved require layout.lacks(target) and not routes.is_empty()
-  claim if result is none { @has_no_home_for(target, layout) }
-  claim if result is some(repair) {
-    repair.target == target
-      and not layout.rules_out(target, repair.home)
-      and @can_use(repair.home)
-      and routes.any(route => route.axis == repair.axis and route.sources == repair.sources)
+  proved require layout.lacks(gap.target)
+  claim if result is none { @has_no_home_for(gap.target, layout) }
+  claim if result is some(repair) { @may_fill(gap, repair, layout) }
+
+  // The reservations are only worth moving if some homes outrank others.
+  target = gap.target
+  if ranking.favors_any_rack() or not @spares.is_empty() {
+    reservations.make_way(edit reserved, layout, target, @working, home => {
+      ranking.rank(home.rack, is_spare: @spares.has(home))
+    })
   }
 
+  needed = reservations.needed_by_neighbors(layout, target, reserved)
   ruled_out = layout.ruled_out(target)
   var best: Repair? = none, lowest: Cost? = none
-  for tried, route in routes {
+  for tried, route in gap.routes {
     invariant if best is none and tried > 0 { @has_no_home_for(target, layout) }
 
     source_racks = racks_of(route.sources)
@@ -290,7 +310,7 @@ fn Planner.cheapest_repair(
 
         if lowest is some(to_beat) and cost >= to_beat { continue }
         if ruled_out.has(home) { continue }
-        best = Repair { target, axis: route.axis, sources: route.sources, home, stage }
+        best = gap.repair(route, home)
         lowest = cost
       }
     }

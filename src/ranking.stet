@@ -20,6 +20,10 @@ pub Cost is Ordered
 // How the racks rank for one fragment. By default, no rack is better than another.
 pub data Ranking { unsafe_racks: Set<Size> = Set(), former_rack: Size? = none }
 
+pub fn Ranking.favors_any_rack(self) -> Bool {
+  @former_rack is not none or not @unsafe_racks.is_empty()
+}
+
 pub fn Ranking.rank(self, rack: Size, is_spare: Bool) -> Rank {
   Rank {
     is_unsafe: @unsafe_racks.has(rack),
