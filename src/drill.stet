@@ -12,7 +12,7 @@ import ./network { Faults, Network, Traffic }
 import ./node { Node }
 import ./placement { Placement }
 import ./planner { Guide, Planner, Repair, enough_nodes_leave_no_repair }
-import ./policy { Aim, Policy }
+import ./policy { Policy }
 import ./safe_layout
 import ./safety { Safety }
 import ./simulation { Simulation, is_on_disk }
@@ -252,7 +252,7 @@ fn Drill.plan(self) -> Plan {
   working = @working_nodes()
   var plan = Plan { holdings: Map.of(working, id => (id, List<Cell>())) }
   var planner = Planner.new(working, @spares), rng = rng_for(@seed, :placement)
-  var policy = Policy.new(@aim(), @cluster, @failed, @spares)
+  var policy = Policy.new(@cluster, @failed, @spares, @rack_safe, is_drawn: @given is none)
   for grid in 0..@grid_count {
     invariant every id: NodeId {
       plan.holdings.has(id) == working.has(id) and planner.can_use(id) == working.has(id)
@@ -278,10 +278,6 @@ fn Drill.plan(self) -> Plan {
   }
 
   plan
-}
-
-fn Drill.aim(self) -> Aim {
-  if not @rack_safe { :least_traffic } else if @given is none { :safe_layout } else { :safe_homes }
 }
 
 // They're in order of rack and number, which is how the planner breaks ties.

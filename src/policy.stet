@@ -14,39 +14,53 @@ import ./safety
 // nodes there, the fragment can always return.
 const nodes_for_return = 3
 
-// Whether homes are chosen for safety, and if so, whether the first layout was drawn for it too.
-pub type Aim = least_traffic | safe_homes | safe_layout
+// The spare for each failed disk.
+type StandIns = Map<NodeId, NodeId>
 
-pub type Policy {
-  aim: Aim,
+// A drill follows just one of these.
+type Strategy =
+  | cheapest
+  | safest
+  | stand_ins(StandIns)
+
+  // Falls back on leaving each fragment room to return to its rack. That takes a drawn layout, and
+  // enough nodes in every rack. The crowded racks have enough only with their spares.
+  | safest_or_returning(crowded: Set<Size>)
+
+  // Falls back on the homes that another planner gives the same drill without its spares. If there
+  // are stand-ins, they come first, for each grid that wasn't exposed to begin with.
+  | safest_or_without_spares(other: Planner, stand_ins: StandIns?)
+
+pub type Policy { failed: Set<NodeId>, strategy: Strategy }
+
+pub fn Policy.new(
+  cluster: Cluster,
   failed: Set<NodeId>,
-  stand_ins: Map<NodeId, NodeId>?,  // The spare for each failed disk, if they all have one.
-
-  // If every fragment of a drawn grid could return to its rack, the racks that need spares for it.
-  crowded: Set<Size>? = none,
-
-  // If that can't be relied on, this plans the same drill without its spares. It has to see every
-  // grid, since its choices depend on the work that it has already given out.
-  without_spares: Planner? = none,
-}
-
-pub fn Policy.new(aim: Aim, cluster: Cluster, failed: Set<NodeId>, spares: Set<NodeId>) -> Policy {
-  var policy = Policy { aim, failed, stand_ins: pair_up(failed, spares) }
-  if aim is :least_traffic or spares.is_empty() { return policy }
-  if aim is :safe_layout and policy.stand_ins is not none { return policy }  // No grid is at risk.
-
-  survivors = cluster.nodes().filter(id => not failed.has(id))
-  if aim is :safe_layout and crowded_racks(cluster, survivors + spares.keys()).is_empty() {
-    policy.crowded = crowded_racks(cluster, survivors)
+  spares: Set<NodeId>,
+  rack_safe: Bool,
+  is_drawn: Bool,
+) -> Policy {
+  stand_ins = pair_up(failed, spares)
+  strategy: Strategy = if stand_ins is some(pairs) and (is_drawn or not rack_safe) {
+    :stand_ins(pairs)
+  } else if not rack_safe {
+    :cheapest
+  } else if spares.is_empty() {
+    :safest
   } else {
-    policy.without_spares = Planner.new(survivors)
+    survivors = cluster.nodes().filter(id => not failed.has(id))
+    if is_drawn and crowded_racks(cluster, survivors + spares.keys()).is_empty() {
+      :safest_or_returning(crowded_racks(cluster, survivors))
+    } else {
+      :safest_or_without_spares(Planner.new(survivors), stand_ins)
+    }
   }
 
-  policy
+  Policy { failed, strategy }
 }
 
 // Pairs each rack's failed disks with its spares, lowest first. Returns none if any has too few.
-fn pair_up(failed: Set<NodeId>, spares: Set<NodeId>) -> Map<NodeId, NodeId>? {
+fn pair_up(failed: Set<NodeId>, spares: Set<NodeId>) -> StandIns? {
   spares_by_rack = in_order_by_rack(spares)
   var stand_ins = Map<NodeId, NodeId>()
   for rack, disks in in_order_by_rack(failed) {
@@ -75,42 +89,48 @@ fn crowded_racks(cluster: Cluster, nodes: [NodeId]) -> Set<Size> {
 pub fn Policy.guide_for(edit self, first: Layout, edit planner: Planner) -> Guide {
   claim every id: NodeId { planner.can_use(id) == (old planner).can_use(id) }
 
-  fallback = @safe_homes_without_spares(first)
-  if @homes_on_stand_ins(first) is some(homes) { return :assigned(homes) }
-  if @aim is :least_traffic { return :cheapest }
+  match edit @strategy {
+    :cheapest => :cheapest
+    :safest => safest(first, @failed)
+    :stand_ins(stand_ins) => onto_stand_ins(first, stand_ins)
+    :safest_or_returning(crowded) => {
+      usual = safest(first, @failed)
+      last = planner.rehearse(after_failures(first, @failed), usual)
+      if safety.assess(last) is not :exposed(_) { return usual }
+      :safest(Risks.with_room_to_return(first, @failed, crowded))
+    }
+    :safest_or_without_spares(other, stand_ins) => {
+      // The other planner has to see every grid, since its choices depend on its earlier ones.
+      fallback = safe_homes(edit other, first, @failed)
 
-  usual = Guide.safest(Risks.new(first, @failed))
-  if fallback is none and @crowded is none { return usual }
+      // Bringing back an exposed layout would waste the chance to make it safe.
+      if stand_ins is some(pairs) and safety.assess(first) is not :exposed(_) {
+        return onto_stand_ins(first, pairs)
+      }
 
-  rehearsed = planner.rehearse(after_failures(first, @failed), usual)
-  if fallback is some(homes) and not is_whole_and_safe(rehearsed) { return :assigned(homes) }
-  if @crowded is some(crowded) and safety.assess(rehearsed) is :exposed(_) {
-    return :safest(Risks.new(first, @failed, :room_to_return(crowded)))
+      usual = safest(first, @failed)
+      homes = fallback else return usual
+      last = planner.rehearse(after_failures(first, @failed), usual)
+      if is_whole_and_safe(last) { usual } else { :assigned(homes) }
+    }
   }
-
-  usual
 }
 
-// Returns each lost fragment's stand-in, if this grid has them.
-fn Policy.homes_on_stand_ins(self, first: Layout) -> Map<Cell, NodeId>? {
-  stand_ins = try @stand_ins
+fn safest(first: Layout, failed: Set<NodeId>) -> Guide { :safest(Risks.new(first, failed)) }
 
-  // Bringing back an exposed layout would waste the chance to make it safe.
-  if @aim is :safe_homes and safety.assess(first) is :exposed(_) { return none }
-
+fn onto_stand_ins(first: Layout, stand_ins: StandIns) -> Guide {
   var homes = Map<Cell, NodeId>()
   for cell in first.shape.cells(first.grid) {
     if first.home(cell) is some(disk) and stand_ins.get(disk) is some(spare) { homes[cell] = spare }
   }
 
-  homes
+  :assigned(homes)
 }
 
-// Plans the next grid without the spares, and returns the homes if they make it whole and safe.
-fn Policy.safe_homes_without_spares(edit self, first: Layout) -> Map<Cell, NodeId>? {
-  edit other = @without_spares else return none
-  var last = after_failures(first, @failed)
-  repairs = other.plan(edit last, :safest(Risks.new(first, @failed)))
+// Plans the grid for safety, and returns the new homes if they make it whole and safe.
+fn safe_homes(edit planner: Planner, first: Layout, failed: Set<NodeId>) -> Map<Cell, NodeId>? {
+  var last = after_failures(first, failed)
+  repairs = planner.plan(edit last, safest(first, failed))
   if is_whole_and_safe(last) { Map.of(repairs, each => (each.target, each.home)) } else { none }
 }
 

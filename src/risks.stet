@@ -8,17 +8,9 @@ import ./grid { Axis, Cell, Line }
 import ./layout { Layout }
 import ./ranking { Ranking }
 
-// What it takes for a rack to count as safe.
-pub type Caution =
-  | usual  // Its fragments, with this one, could all be rebuilt if they alone were lost.
-
-  // Every fragment also keeps a safe way back to its former rack. The crowded racks need their
-  // spares to make up three nodes, so another rack's fragment could be in the way there.
-  | room_to_return(crowded: Set<Size>)
-
 pub type Risks {
   first: Layout,  // Before the failures.
-  caution: Caution,
+  keeps_places: Bool = false,  // Whether each rack still counts the fragments that it lost.
   awaited: Map<Cell, Size> = Map(),  // Each crowded rack's fragments that have no home yet.
   numbers: Map<Line, Map<Size, Size>> = Map(),  // A number for each line, in each rack that has it.
   count: Size = 0,
@@ -26,16 +18,25 @@ pub type Risks {
   with_rings: Set<Size> = Set(),
 }
 
-pub fn Risks.new(first: Layout, failed: Set<NodeId>, caution: Caution = :usual) -> Risks {
-  var risks = Risks { first, caution }
+// A rack is safe for a fragment if, with that one, its fragments could all be rebuilt if they alone
+// were lost.
+pub fn Risks.new(first: Layout, failed: Set<NodeId>) -> Risks {
+  var risks = Risks { first }
+  for cell in first.shape.cells(first.grid) {
+    if first.home(cell) is some(node) and not failed.has(node) { risks.join(cell, node.rack) }
+  }
+
+  risks
+}
+
+// Here every fragment also keeps a safe way back to its former rack. The crowded racks need their
+// spares to make up three nodes, so another rack's fragment could be in the way there.
+pub fn Risks.with_room_to_return(first: Layout, failed: Set<NodeId>, crowded: Set<Size>) -> Risks {
+  var risks = Risks { first, keeps_places: true }
   for cell in first.shape.cells(first.grid) {
     node = first.home(cell) else continue
-    if not failed.has(node) {
-      risks.join(cell, node.rack)
-    } else if caution is :room_to_return(crowded) {
-      risks.join(cell, node.rack)  // Its place is kept, as if it had never left.
-      if crowded.has(node.rack) { risks.awaited[cell] = node.rack }
-    }
+    risks.join(cell, node.rack)
+    if failed.has(node) and crowded.has(node.rack) { risks.awaited[cell] = node.rack }
   }
 
   risks
@@ -49,7 +50,7 @@ pub fn Risks.add(edit self, cell: Cell, rack: Size) {
 
 // Returns the rack that already counts this lost fragment as its own, if there is one.
 fn Risks.kept_place(self, cell: Cell) -> Size? {
-  if @caution is :room_to_return(_) { @first.home(cell)?.rack } else { none }
+  if @keeps_places { @first.home(cell)?.rack } else { none }
 }
 
 fn Risks.join(edit self, cell: Cell, rack: Size) {
