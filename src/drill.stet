@@ -16,6 +16,7 @@ import ./policy { Policy }
 import ./safe_layout
 import ./safety { Safety }
 import ./simulation { Simulation, is_on_disk }
+import ./random_layout
 
 pub data Drill {
   cluster: Cluster,
@@ -302,7 +303,7 @@ fn Drill.first_layout(self, grid: Size, edit rng: random.Rng) -> Layout {
 
   if @given is some(layouts) { return layouts[grid] }
   if @rack_safe { return safe_layout.draw(grid, @shape, @cluster, edit rng) }
-  layout.scatter(grid, @shape, @cluster, edit rng)
+  random_layout.draw(grid, @shape, @cluster, edit rng)
 }
 
 // Takes a grid's first layout, and plans for the loss of the failed nodes.

@@ -1,5 +1,6 @@
 import ./fixtures { earliest_rounds, judge, node }
 import ./risks { Risks }
+import ./random_layout
 
 // Small drills of every kind, from roomy clusters to those with just enough nodes.
 data Sample {
@@ -133,7 +134,7 @@ test "safety is judged before the failures, and by just what was restored in tim
   restored = Map.of(outcome.restored, repair => (repair.target, repair.home))
   var placing = rng_for(drill.seed, :placement)
   for grid in 0..drill.grid_count {
-    first = layout.scatter(grid, drill.shape, drill.cluster, edit placing)
+    first = random_layout.draw(grid, drill.shape, drill.cluster, edit placing)
     cells = drill.shape.cells(grid)
     expect outcome.safety_before[grid] == judge(cells, sample.racks, cell => first.home(cell))
     expect outcome.safety_after[grid] == judge(cells, sample.racks, cell => {
@@ -196,7 +197,7 @@ test "on the default grid, a faulty network restores just what the model says ca
 
   var stages = Map<Cell, Size>(), stuck = List<Cell>()
   for grid in 0..drill.grid_count {
-    first = layout.scatter(grid, drill.shape, drill.cluster, edit placing)
+    first = random_layout.draw(grid, drill.shape, drill.cluster, edit placing)
     lost =
       drill.shape.cells(grid).filter(cell => first.home(cell) is some(id) and drill.failed.has(id))
     rounds = earliest_rounds(lost)

@@ -4,7 +4,7 @@ part proofs/layout
 import random
 import ./cluster { Cluster, NodeId }
 import ./grid { Axis, Cell, Shape }
-import ./latin
+import ./random_layout
 
 pub type Layout {
   pub readonly grid: Size,
@@ -82,30 +82,6 @@ pub fn Draft.finish(self, grid: Size) -> Layout {
 
   shape = Shape { rows: @rows.size, columns: @rows[0].size }
   Layout { grid, shape, homes: @rows.map(row => row.map(node => some(node))) }
-}
-
-// Spreads a grid over the nodes at random, favoring no node and no set of nodes.
-pub fn scatter(grid: Size, shape: Shape, cluster: Cluster, edit rng: random.Rng) -> Layout {
-  require cluster.size() >= max(shape.rows, shape.columns)
-  claim result.grid == grid and result.shape == shape
-  claim every cell: Cell { not result.lacks(cell) }
-  claim every cell: Cell {
-    every node: NodeId {
-      if result.holds(cell, node) { node.slot < cluster.nodes_per_rack }
-    }
-  }
-
-  numbers = latin.fill(shape, cluster.size(), edit rng)
-  var draft = Draft.new()
-  for row in 0..shape.rows {
-    invariant draft.rows.size == row and draft.rows.all(nodes => nodes.size == shape.columns)
-    invariant draft.rows.all(nodes => nodes.all(node => node.slot < cluster.nodes_per_rack))
-
-    nodes = List.filled_by(shape.columns, column => cluster.node_at(numbers[row][column]))
-    draft.add_row(nodes) catch _ { panic("no number comes up twice in a line") }
-  }
-
-  draft.finish(grid)
 }
 
 pub fn Layout.home(self, cell: Cell) -> NodeId? { @homes[cell.row][cell.column] }

@@ -11,7 +11,7 @@ test "scattering needs no more nodes than the longest line has members" (
 ) {
   var rng = random.new(seed)
   cluster = Cluster { racks: 1, nodes_per_rack: max(rows, columns) + extra_nodes }
-  layout = scatter(0, Shape { rows, columns }, cluster, edit rng)
+  layout = random_layout.draw(0, Shape { rows, columns }, cluster, edit rng)
   expect layout.lost().is_empty()
   expect layout.homes.all(row => has_no_repeats(row))
   for column in 0..columns { expect has_no_repeats(layout.homes.map(row => row[column])) }
@@ -29,7 +29,7 @@ test "a failed node loses its fragments, and nobody else does" (seed: u16) {
   var rng = random.new(seed)
   cluster = Cluster { racks: 2, nodes_per_rack: 3 }
   failed = cluster.node_at(1)
-  before = scatter(3, Shape { rows: 4, columns: 5 }, cluster, edit rng)
+  before = random_layout.draw(3, Shape { rows: 4, columns: 5 }, cluster, edit rng)
   var after = copy before
   after.lose(Set.of([failed]))
   expect after.lost() == before.shape.cells(3).filter(cell => before.home(cell) == failed)

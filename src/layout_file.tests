@@ -1,6 +1,7 @@
 import random
 import ./fixtures { drawn }
 import ./grid { Shape }
+import ./random_layout
 
 const three_by_three = Cluster { racks: 3, nodes_per_rack: 3 }
 
@@ -45,7 +46,7 @@ type Side = Int where 2 <= it <= 9
 test "any layout can be written down and read back" (rows: Side, columns: Side, seed: u16) {
   var rng = random.new(seed)
   shape = Shape { rows, columns }
-  layouts = List.filled_by(3, grid => layout.scatter(grid, shape, three_by_three, edit rng))
+  layouts = List.filled_by(3, grid => random_layout.draw(grid, shape, three_by_three, edit rng))
   grids = layouts.map(each => {
     each.homes.map(row => row.filter_map(home => home?.text()).join(" ")).join("\n")
   })

@@ -4,6 +4,7 @@ import ./fixtures { cell, drawn, earliest_rounds, node, risk_of }
 import ./grid { Shape }
 import ./planner { Guide, Planner }
 import ./risks { Risks }
+import ./random_layout
 
 fn losses_after_planning(take layout: Layout, working: [NodeId]) -> Losses? {
   var planner = Planner.new(working)
@@ -167,7 +168,7 @@ test "when disks fail in a small cluster, a fragment lacks a home only if no cho
   for _ in 0..40 {
     cluster = Cluster { racks: 2, nodes_per_rack: max(rows, columns).ceil_div(2) + rng.below(3) }
     failed = Set.of(rng.sample(cluster.nodes(), rng.between(2, 3)))
-    var damaged = layout.scatter(0, Shape { rows, columns }, cluster, edit rng)
+    var damaged = random_layout.draw(0, Shape { rows, columns }, cluster, edit rng)
     damaged.lose(failed)
     expect_no_needless_shortage(damaged, cluster.nodes().filter(id => not failed.has(id)))
   }
@@ -183,7 +184,7 @@ test "that's so for any damage, and any few working nodes" (
   shape = Shape { rows, columns }
   cluster = Cluster { racks: 2, nodes_per_rack: rows + columns }
   for _ in 0..40 {
-    whole = layout.scatter(0, shape, cluster, edit rng)
+    whole = random_layout.draw(0, shape, cluster, edit rng)
     lost = rng.sample(shape.cells(0), rng.between(rows, rows + columns))
     var damaged = Layout.empty(0, shape)
     for each in shape.cells(0) {
@@ -231,7 +232,7 @@ test "in a small cluster, a safer home is passed over only if it would cost a re
     racks = rng.between(2, 4)
     cluster = Cluster { racks, nodes_per_rack: max(rows, columns).ceil_div(racks) + rng.below(2) }
     failed = Set.of(rng.sample(cluster.nodes(), rng.between(1, 3)))
-    first = layout.scatter(0, Shape { rows, columns }, cluster, edit rng)
+    first = random_layout.draw(0, Shape { rows, columns }, cluster, edit rng)
     expect_safety_to_come_second(first, failed, cluster.nodes().filter(id => not failed.has(id)))
   }
 }
@@ -244,7 +245,7 @@ test "that's so when many fragments of a line compete for a few nodes" (
   var rng = random.new(seed)
   cluster = Cluster { racks: 3, nodes_per_rack: rows + columns }
   for _ in 0..40 {
-    first = layout.scatter(0, Shape { rows, columns }, cluster, edit rng)
+    first = random_layout.draw(0, Shape { rows, columns }, cluster, edit rng)
     failed = Set.of(rng.sample(cluster.nodes(), rng.between(rows, rows + columns)))
     working = cluster.nodes().filter(id => not failed.has(id))
     expect_safety_to_come_second(first, failed, rng.sample(working, rng.between(2, 5)))
@@ -267,7 +268,7 @@ test "in a small cluster, a spare is passed over only for a safer home, or to sa
     spares = List.filled_by(rng.between(1, 2), at => node(rng.below(3), 9 + at))
     var working = cluster.nodes().filter(id => not failed.has(id)) + spares
     rng.shuffle(edit working)
-    first = layout.scatter(0, Shape { rows, columns }, cluster, edit rng)
+    first = random_layout.draw(0, Shape { rows, columns }, cluster, edit rng)
     guide: Guide = if rack_safe { :safest(Risks.new(first, failed)) } else { :cheapest }
     var now = copy first
     now.lose(failed)

@@ -2,6 +2,7 @@ import random
 import ./cluster { Cluster }
 import ./fixtures { cell, drawn, node, risk_of }
 import ./grid { Shape }
+import ./random_layout
 
 // Plans a drawing's repairs, on three racks of five nodes unless others are given.
 fn plan_for(
@@ -91,7 +92,8 @@ fn expect_cheapest(racks: Racks, spares: Set<NodeId>, seed: u16) {
   shape = Shape { rows: 5, columns: 7 }
   failed = Set.of(rng.sample(cluster.nodes(), 4))
   working = cluster.nodes().filter(id => not failed.has(id)) + spares.keys()
-  var grid = layout.scatter(0, shape, cluster, edit rng), planner = Planner.new(working, spares)
+  var grid = random_layout.draw(0, shape, cluster, edit rng)
+  var planner = Planner.new(working, spares)
   grid.lose(failed)
 
   // Where each fragment is, and the stage that put it there.
@@ -134,7 +136,7 @@ test "a home is in a safe rack first, then a spare, then in its former rack, and
 fn expect_safest(racks: Racks, spare_count: Size, seed: u16) {
   var rng = random.new(seed)
   cluster = Cluster { racks, nodes_per_rack: 18.ceil_div(racks) }
-  first = layout.scatter(0, Shape { rows: 5, columns: 7 }, cluster, edit rng)
+  first = random_layout.draw(0, Shape { rows: 5, columns: 7 }, cluster, edit rng)
   failed = Set.of(rng.sample(cluster.nodes(), 5))
   spares = List.filled_by(spare_count, at => node(rng.below(racks), 9 + at))
   working = cluster.nodes().filter(id => not failed.has(id)) + spares

@@ -12,6 +12,7 @@ import ./grid { Cell, Shape }
 import ./layout { Draft, Layout }
 import ./losses
 import ./safety { has_no_deadlock_in }
+import ./random_layout
 
 // There have to be more racks than half the longest line.
 pub fn racks_needed(shape: Shape) -> Size { max(shape.rows, shape.columns) / 2 + 1 }
@@ -36,7 +37,7 @@ pub fn draw(grid: Size, shape: Shape, cluster: Cluster, edit rng: random.Rng) ->
 
   // A rack of one node never has two fragments of a line, so any layout is safe.
   if cluster.nodes_per_rack == 1 {
-    scattered = layout.scatter(grid, shape, cluster, edit rng)
+    scattered = random_layout.draw(grid, shape, cluster, edit rng)
     prove every rack: Size { has_no_deadlock_in(scattered, rack) } by {
       prove every stuck: List<Cell> {
         if safety.is_deadlock_in(stuck, scattered, rack) { stuck.is_empty() }

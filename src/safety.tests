@@ -2,6 +2,7 @@ import random
 import ./cluster { Cluster }
 import ./fixtures { drawn, judge }
 import ./grid { Shape }
+import ./random_layout
 
 test "a grid is exposed to a rack whose fragments make a ring, with or without those it has lost" {
   expect assess(drawn(["a0 a1", "a1 b0"])) == :rack_safe
@@ -22,7 +23,7 @@ test "any grid is judged as the model judges it" (rows: Side, columns: Side, see
   var rng = random.new(seed)
   for racks in 1..=8 {
     cluster = Cluster { racks, nodes_per_rack: 7 }
-    var grid = layout.scatter(0, Shape { rows, columns }, cluster, edit rng)
+    var grid = random_layout.draw(0, Shape { rows, columns }, cluster, edit rng)
     for cell in rng.sample(grid.shape.cells(0), rng.below(rows + columns)) { grid.forget(cell) }
     expect assess(grid) == judge(grid.shape.cells(0), racks, cell => grid.home(cell))
   }

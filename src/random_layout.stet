@@ -1,9 +1,36 @@
-// Fills a grid with random numbers, so that none comes up twice in a row or a column.
+// Draws the default layout, in which each cell gets a random node that its row and column lack.
 //
-// Numbers are only ever drawn evenly and compared for equality, so none is favored, alone or with
-// others. Arithmetic on them would make a pattern, which more grids don't average out.
+// Nodes go by their numbers, which are only ever drawn evenly and compared for equality, so none is
+// favored, alone or with others. Arithmetic on them would make a pattern, which more grids don't
+// average out.
 import random
-import ./grid { Shape }
+import ./cluster { Cluster, NodeId }
+import ./grid { Cell, Shape }
+import ./layout { Draft, Layout }
+
+// Spreads a grid over the nodes at random, favoring no node and no set of nodes.
+pub fn draw(grid: Size, shape: Shape, cluster: Cluster, edit rng: random.Rng) -> Layout {
+  require cluster.size() >= max(shape.rows, shape.columns)
+  claim result.grid == grid and result.shape == shape
+  claim every cell: Cell { not result.lacks(cell) }
+  claim every cell: Cell {
+    every node: NodeId {
+      if result.holds(cell, node) { node.slot < cluster.nodes_per_rack }
+    }
+  }
+
+  numbers = fill(shape, cluster.size(), edit rng)
+  var draft = Draft.new()
+  for row in 0..shape.rows {
+    invariant draft.rows.size == row and draft.rows.all(nodes => nodes.size == shape.columns)
+    invariant draft.rows.all(nodes => nodes.all(node => node.slot < cluster.nodes_per_rack))
+
+    nodes = List.filled_by(shape.columns, column => cluster.node_at(numbers[row][column]))
+    draft.add_row(nodes) catch _ { panic("no number comes up twice in a line") }
+  }
+
+  draft.finish(grid)
+}
 
 // A grid that's being filled in, row by row.
 type Sketch {
@@ -13,7 +40,7 @@ type Sketch {
 }
 
 // Returns a number below the limit for each cell, by row and column.
-pub fn fill(shape: Shape, limit: Size, edit rng: random.Rng) -> List<List<Size>> {
+fn fill(shape: Shape, limit: Size, edit rng: random.Rng) -> List<List<Size>> {
   require limit >= max(shape.rows, shape.columns)
 
   var sketch = Sketch {
@@ -45,7 +72,7 @@ fn Sketch.draw(edit self, row: Size, column: Size, limit: Size, edit rng: random
 
   // The two lines have all the numbers between them, or nearly, but each of them lacks one.
   number = unused_in(@in_rows[row], limit, edit rng)
-  @make_way(column, number, unused_in(@in_columns[column], limit, edit rng))
+  @swap_along_chain(column, number, unused_in(@in_columns[column], limit, edit rng))
   @put(row, column, number)
 }
 
@@ -59,7 +86,7 @@ fn unused_in(line: Map<Size, Size>, limit: Size, edit rng: random.Rng) -> Size {
 // Rids a column of a number, in exchange for one that it lacks. That can clash in the cell's row,
 // and mending that can clash in another column, so the two are swapped along the whole chain. It
 // enters a row only where the first number is, so a row that lacks that one is left alone.
-fn Sketch.make_way(edit self, start: Size, number: Size, other: Size) {
+fn Sketch.swap_along_chain(edit self, start: Size, number: Size, other: Size) {
   var chain = List<(Size, Size, Size)>(), column = start
   while @in_columns[column].get(number) is some(row) {
     chain.push((row, column, other))
