@@ -99,7 +99,7 @@ These hold for any cluster, grid, spares and set of failed disks, and whichever 
 
 1. **Every fragment on every disk matches the original byte for byte.** This covers making the parity, combining pieces, the nodes' rules and the loop that delivers their messages.
 2. **A repair is ordered only when all its inputs exist.** The order names every other fragment in the line, and each is on the disk of the node that's named, both when the order is sent and when it arrives.
-3. **No node is given two fragments from the same row or column,** counting the survivors, the rebuilt fragments and the orders that it's still working on. For a first layout that's drawn, the rule is checked on every call.
+3. **No node is given two fragments from the same row or column,** counting the survivors, the rebuilt fragments and the orders that it's still working on. For a patterned layout that `--rack-safe` draws, the rule is checked on every call.
 4. **A fragment is called unrecoverable only if no order of row and column repairs would bring it back.** Every other lost fragment has a repair planned, if there are as many working nodes as a row and a column have cells between them, which is 13 by default. With fewer, a fragment is left out only if its row and its column each still lack another, or every working node already has one from that row or column. That no other choice of homes would have made room (rule 8) is only tested.
 5. **What's reported as restored was lost, is on a working disk, and is listed once.** Every other lost fragment is reported as out of time, short of homes or unrecoverable.
 6. **On a network with no faults, a repair sends at most one piece out of each rack.** Only the asking is proved: each time that a node asks for a repair's pieces, it asks any other rack for at most one, and asks a helper only for what's in the helper's own rack. That each rack is then asked once, and answers once, is only tested.
@@ -126,7 +126,7 @@ The proofs leave out three things:
 
 ## What's checked at run time
 
-A run panics if a helper is asked for a fragment that it doesn't have, if a piece comes from the wrong line, if a home's finished piece doesn't cover the rest of the line, or if a repair would be reported as out of time while there's time left. It also panics if a node would be drawn twice in a line of a first layout, if the reserved homes no longer fit when they're moved to make way for a safer one, or if a home that was set in advance for a fragment would break rule 3. Though they're proved, each order is also checked against the disks as it's sent, and the disks are checked for rules 1 and 3 at the end.
+A run panics if a helper is asked for a fragment that it doesn't have, if a piece comes from the wrong line, if a home's finished piece doesn't cover the rest of the line, or if a repair would be reported as out of time while there's time left. It also panics if a node would be drawn twice in a line of a patterned layout, if the reserved homes no longer fit when they're moved to make way for a safer one, or if a home that was set in advance for a fragment would break rule 3. Though they're proved, each order is also checked against the disks as it's sent, and the disks are checked for rules 1 and 3 at the end.
 
 ## What's only tested
 

@@ -34,6 +34,26 @@ pub fn Layout.empty(grid: Size, shape: Shape) -> Layout {
   Layout { grid, shape, homes: List.filled(shape.rows, row) }
 }
 
+// No node has two of these cells in the same row or column.
+pub spec fn are_apart(homes: [List<NodeId?>], shape: Shape) -> Bool {
+  homes.size == shape.rows
+    and homes.all(row => row.size == shape.columns)
+    and every row in 0..shape.rows {
+      every column in 0..shape.columns {
+        if homes[row][column] is some(node) {
+          every left in 0..column { homes[row][left] != node }
+            and every above in 0..row { homes[above][column] != node }
+        }
+      }
+    }
+}
+
+pub fn Layout.of(grid: Size, shape: Shape, take homes: List<List<NodeId?>>) -> Layout {
+  proved require are_apart(homes, shape)
+
+  Layout { grid, shape, homes }
+}
+
 // A whole grid's layout that's being written down, a row at a time.
 pub type Draft {
   pub readonly rows: List<List<NodeId>> = [],
