@@ -1,3 +1,7 @@
+import random
+import ./cluster { Cluster }
+import ./random_layout
+
 type Side = Int where 1 <= it <= 6
 type UpToFive = Int where 0 <= it <= 5
 

@@ -1,6 +1,7 @@
 // Reads a layout file. Each line is a row of node names, and blank lines separate grids.
 import ./cluster { Cluster, NodeId }
-import ./layout { Draft, Layout }
+import ./draft { Draft }
+import ./layout { Layout }
 
 const separators = ascii_set(" \t")
 

@@ -8,8 +8,9 @@ part proofs/safe_layout
 
 import random
 import ./cluster { Cluster, NodeId }
+import ./draft { Draft }
 import ./grid { Cell, Shape }
-import ./layout { Draft, Layout }
+import ./layout { Layout }
 import ./losses
 import ./safety { has_no_deadlock_in }
 import ./random_layout
