@@ -1,4 +1,4 @@
-import ./fixtures { earliest_rounds, judge, node }
+import ./fixtures { earliest_rounds, judge, node, random_spares }
 import ./risks { Risks }
 import ./random_layout
 
@@ -37,10 +37,6 @@ fn Sample.drill(self, faults: Faults, time_limit: Duration = 1h) -> Drill {
     seed: @seed,
     spares: random_spares(cluster, @spares else 0, edit rng),
   }
-}
-
-fn random_spares(cluster: Cluster, count: Size, edit rng: random.Rng) -> Set<NodeId> {
-  Set.of(List.filled_by(count, at => node(rng.below(cluster.racks), cluster.nodes_per_rack + at)))
 }
 
 // The command's default cluster and grid, with less data, and with no faults in the network.

@@ -1,7 +1,10 @@
 // Helpers that several modules' tests share.
-import ./cluster { NodeId }
+import random
+import ./cluster { Cluster, NodeId }
 import ./grid { Cell, Shape }
 import ./layout { Layout }
+import ./planner { Guide, Planner, Repair }
+import ./risks { Risks }
 import ./safety { Safety }
 
 pub fn cell(row: Size, column: Size) -> Cell { Cell { grid: 0, row, column } }
@@ -42,20 +45,6 @@ pub fn earliest_rounds(lost: [Cell]) -> Map<Cell, Size> {
 
 pub fn all_come_back(lost: [Cell]) -> Bool { earliest_rounds(lost).size == lost.size }
 
-// A slow model of the preference for a home, given where the other fragments are. Lower is better.
-pub fn risk_of(
-  home: NodeId,
-  target: Cell,
-  first: Layout,
-  now: Layout,
-  spares: [NodeId] = [],
-) -> Int {
-  in_rack = now.shape.cells(now.grid).filter(each => now.home(each)?.rack == home.rack)
-  (if all_come_back(in_rack + [target]) { 0 } else { 4 })
-    + (if spares.has(home) { 0 } else { 2 })
-    + (if first.home(target)?.rack == home.rack { 0 } else { 1 })
-}
-
 // A slow model of one grid's safety, which tries losing each rack in turn.
 pub fn judge(cells: [Cell], racks: Size, home: fn(Cell) -> NodeId?) -> Safety {
   if not all_come_back(cells.filter(each => home(each) is none)) { return :unrecoverable }
@@ -67,4 +56,41 @@ pub fn judge(cells: [Cell], racks: Size, home: fn(Cell) -> NodeId?) -> Safety {
   }
 
   if fatal.is_empty() { :rack_safe } else { :exposed(fatal) }
+}
+
+pub fn random_spares(cluster: Cluster, count: Size, edit rng: random.Rng) -> Set<NodeId> {
+  Set.of(List.filled_by(count, at => node(rng.below(cluster.racks), cluster.nodes_per_rack + at)))
+}
+
+// One grid's failures, and what its repairs have to choose from.
+pub data Trial {
+  first: Layout,
+  failed: Set<NodeId>,
+  working: List<NodeId>,
+  spares: Set<NodeId> = Set(),
+  rack_safe: Bool,
+}
+
+pub fn Trial.damaged(self) -> Layout {
+  var damaged = copy @first
+  damaged.lose(@failed)
+  damaged
+}
+
+// Returns what the real planner does, in the usual order of homes.
+pub fn Trial.repairs(self) -> List<Repair> {
+  guide: Guide = if @rack_safe { :safest(Risks.new(@first, @failed)) } else { :cheapest }
+  var planner = Planner.new(@working, @spares), planned = @damaged()
+  planner.plan(edit planned, guide)
+}
+
+// A slow model of the preference for a home, given where the other fragments are. Lower is better.
+pub fn Trial.rank_of(self, home: NodeId, target: Cell, now: Layout) -> Int {
+  for_spare = if @spares.has(home) { 0 } else { 2 }
+  if not @rack_safe { return for_spare }
+
+  in_rack = now.shape.cells(now.grid).filter(each => now.home(each)?.rack == home.rack)
+  (if all_come_back(in_rack + [target]) { 0 } else { 4 })
+    + for_spare
+    + (if @first.home(target)?.rack == home.rack { 0 } else { 1 })
 }

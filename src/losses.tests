@@ -1,9 +1,8 @@
 import random
 import ./cluster { Cluster, NodeId }
-import ./fixtures { cell, drawn, earliest_rounds, node, risk_of }
+import ./fixtures { Trial, cell, drawn, earliest_rounds, node, random_spares }
 import ./grid { Shape }
-import ./planner { Guide, Planner }
-import ./risks { Risks }
+import ./planner { Planner, Repair }
 import ./random_layout
 
 fn losses_after_planning(take layout: Layout, working: [NodeId]) -> Losses? {
@@ -136,6 +135,12 @@ test "a staircase is repaired from its free ends, a step at a time" {
   expect longest_checked_chain(shape, stairs + [cell(side - 1, 0)]) == 0
 }
 
+// Returns the repairs that are planned with no regard for safety or spares.
+fn plain_repairs(take damaged: Layout, working: [NodeId]) -> List<Repair> {
+  var planner = Planner.new(working)
+  planner.plan(edit damaged)
+}
+
 // Whether the cells can all be given homes in this layout. It tries every way.
 fn can_house(cells: [Cell], layout: Layout, working: [NodeId]) -> Bool {
   next = cells.last() else return true
@@ -149,10 +154,9 @@ fn can_house(cells: [Cell], layout: Layout, working: [NodeId]) -> Bool {
 
 // Any fragment that could be repaired next must be one that doesn't fit, however the repaired ones
 // are moved around. It follows that a grid is restored whenever there's any way to restore it.
-fn expect_no_needless_shortage(damaged: Layout, working: [NodeId], guide: Guide = :cheapest) {
-  var planned = copy damaged, planner = Planner.new(working)
-  repaired = planner.plan(edit planned, guide).map(repair => repair.target)
-  for left, round in earliest_rounds(planned.lost()) {
+fn expect_no_needless_shortage(damaged: Layout, working: [NodeId], repairs: [Repair]) {
+  repaired = repairs.map(repair => repair.target)
+  for left, round in earliest_rounds(damaged.lost().filter(each => not repaired.has(each))) {
     if round == 1 { expect not can_house(repaired + [left], damaged, working) }
   }
 }
@@ -170,7 +174,8 @@ test "when disks fail in a small cluster, a fragment lacks a home only if no cho
     failed = Set.of(rng.sample(cluster.nodes(), rng.between(2, 3)))
     var damaged = random_layout.draw(0, Shape { rows, columns }, cluster, edit rng)
     damaged.lose(failed)
-    expect_no_needless_shortage(damaged, cluster.nodes().filter(id => not failed.has(id)))
+    working = cluster.nodes().filter(id => not failed.has(id))
+    expect_no_needless_shortage(damaged, working, plain_repairs(damaged, working))
   }
 }
 
@@ -191,31 +196,28 @@ test "that's so for any damage, and any few working nodes" (
       if not lost.has(each) and whole.home(each) is some(home) { damaged.place(each, home) }
     }
 
-    expect_no_needless_shortage(damaged, rng.sample(cluster.nodes(), rng.between(2, 5)))
+    working = rng.sample(cluster.nodes(), rng.between(2, 5))
+    expect_no_needless_shortage(damaged, working, plain_repairs(damaged, working))
   }
 }
 
-// Safety changes neither which repairs there are nor their stages, and each home is the safest of
-// those that would leave room for the repairs after it.
-fn expect_safety_to_come_second(first: Layout, failed: Set<NodeId>, working: [NodeId]) {
-  var now = copy first
-  now.lose(failed)
-  expect_no_needless_shortage(now, working, :safest(Risks.new(first, failed)))
-
-  var planner = Planner.new(working), cheaply = copy now, safely = copy now
-  usual = planner.plan(edit cheaply)
-  repairs = planner.plan(edit safely, :safest(Risks.new(first, failed)))
+// Safety and spares change neither which repairs there are nor their stages, and each home ranks
+// best among those that would leave room for the repairs after it.
+fn expect_best_homes_that_fit(trial: Trial) {
+  var now = trial.damaged()
+  repairs = trial.repairs()
+  expect_no_needless_shortage(now, trial.working, repairs)
   expect repairs.map(each => (each.target, each.stage))
-    == usual.map(each => (each.target, each.stage))
+    == plain_repairs(now, trial.working).map(each => (each.target, each.stage))
 
   for turn, repair in repairs {
     later = repairs[turn + 1..].map(each => each.target)
-    risk = risk_of(repair.home, repair.target, first, now)
-    for home in working.filter(id => not now.ruled_out(repair.target).has(id)) {
-      if risk_of(home, repair.target, first, now) >= risk { continue }
-      var safer = copy now
-      safer.place(repair.target, home)
-      expect not can_house(later, safer, working)
+    rank = trial.rank_of(repair.home, repair.target, now)
+    for home in trial.working.filter(id => not now.ruled_out(repair.target).has(id)) {
+      if trial.rank_of(home, repair.target, now) >= rank { continue }
+      var better = copy now
+      better.place(repair.target, home)
+      expect not can_house(later, better, trial.working)
     }
 
     now.place(repair.target, repair.home)
@@ -233,7 +235,8 @@ test "in a small cluster, a safer home is passed over only if it would cost a re
     cluster = Cluster { racks, nodes_per_rack: max(rows, columns).ceil_div(racks) + rng.below(2) }
     failed = Set.of(rng.sample(cluster.nodes(), rng.between(1, 3)))
     first = random_layout.draw(0, Shape { rows, columns }, cluster, edit rng)
-    expect_safety_to_come_second(first, failed, cluster.nodes().filter(id => not failed.has(id)))
+    working = cluster.nodes().filter(id => not failed.has(id))
+    expect_best_homes_that_fit(Trial { first, failed, working, rack_safe: true })
   }
 }
 
@@ -247,14 +250,12 @@ test "that's so when many fragments of a line compete for a few nodes" (
   for _ in 0..40 {
     first = random_layout.draw(0, Shape { rows, columns }, cluster, edit rng)
     failed = Set.of(rng.sample(cluster.nodes(), rng.between(rows, rows + columns)))
-    working = cluster.nodes().filter(id => not failed.has(id))
-    expect_safety_to_come_second(first, failed, rng.sample(working, rng.between(2, 5)))
+    survivors = cluster.nodes().filter(id => not failed.has(id))
+    working = rng.sample(survivors, rng.between(2, 5))
+    expect_best_homes_that_fit(Trial { first, failed, working, rack_safe: true })
   }
 }
 
-// Spares cost no repair and put none off, and each home is the best of those that would leave room
-// for the repairs after it. That's a spare, unless homes are chosen for safety and another is
-// safer.
 test "in a small cluster, a spare is passed over only for a safer home, or to save a repair" (
   rows: SmallSide,
   columns: SmallSide,
@@ -265,37 +266,10 @@ test "in a small cluster, a spare is passed over only for a safer home, or to sa
   cluster = Cluster { racks: 3, nodes_per_rack: max(rows, columns).ceil_div(3) + rng.below(2) }
   for _ in 0..40 {
     failed = Set.of(rng.sample(cluster.nodes(), rng.between(2, 4)))
-    spares = List.filled_by(rng.between(1, 2), at => node(rng.below(3), 9 + at))
-    var working = cluster.nodes().filter(id => not failed.has(id)) + spares
+    spares = random_spares(cluster, rng.between(1, 2), edit rng)
+    var working = cluster.nodes().filter(id => not failed.has(id)) + spares.keys()
     rng.shuffle(edit working)
     first = random_layout.draw(0, Shape { rows, columns }, cluster, edit rng)
-    guide: Guide = if rack_safe { :safest(Risks.new(first, failed)) } else { :cheapest }
-    var now = copy first
-    now.lose(failed)
-
-    var unaware = Planner.new(working), as_any_node = copy now
-    var planner = Planner.new(working, Set.of(spares)), planned = copy now
-    repairs = planner.plan(edit planned, guide)
-    expect repairs.map(each => (each.target, each.stage))
-      == unaware.plan(edit as_any_node).map(each => (each.target, each.stage))
-
-    for turn, repair in repairs {
-      later = repairs[turn + 1..].map(each => each.target)
-      risk = risk_of(repair.home, repair.target, first, now, spares)
-      for home in working.filter(id => not now.ruled_out(repair.target).has(id)) {
-        is_better = if rack_safe {
-          risk_of(home, repair.target, first, now, spares) < risk
-        } else {
-          spares.has(home) and not spares.has(repair.home)
-        }
-
-        if not is_better { continue }
-        var better = copy now
-        better.place(repair.target, home)
-        expect not can_house(later, better, working)
-      }
-
-      now.place(repair.target, repair.home)
-    }
+    expect_best_homes_that_fit(Trial { first, failed, working, spares, rack_safe })
   }
 }

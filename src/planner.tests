@@ -1,6 +1,6 @@
 import random
 import ./cluster { Cluster }
-import ./fixtures { cell, drawn, node, risk_of }
+import ./fixtures { Trial, cell, drawn, node, random_spares }
 import ./grid { Shape }
 import ./random_layout
 
@@ -66,103 +66,76 @@ test "a repair pays for more traffic sooner than take another fragment's only ho
 
 type Racks = Int where 2 <= it <= 8
 
-// Tries every line and every home for each repair. There are so many nodes that none is reserved
-// for another fragment, so the traffic between racks has to decide.
+// There are so many nodes that none is reserved for another fragment.
+fn roomy_trial(
+  racks: Racks,
+  failures: Size,
+  spare_count: Size,
+  rack_safe: Bool,
+  seed: u16,
+) -> Trial {
+  var rng = random.new(seed)
+  cluster = Cluster { racks, nodes_per_rack: 18.ceil_div(racks) }
+  first = random_layout.draw(0, Shape { rows: 5, columns: 7 }, cluster, edit rng)
+  failed = Set.of(rng.sample(cluster.nodes(), failures))
+  spares = random_spares(cluster, spare_count, edit rng)
+  working = cluster.nodes().filter(id => not failed.has(id)) + spares.keys()
+  Trial { first, failed, working, spares, rack_safe }
+}
+
+// Tries every line and every home for each repair. None may rank better, or rank as well and send
+// less between racks.
+fn expect_best_of_all_choices(trial: Trial) {
+  var now = trial.damaged(), stages = Map<Cell, Size>()
+  for repair in trial.repairs() {
+    target = repair.target
+    others = now.shape.cells(0).filter(each => each != target)
+    row = others.filter(each => each.row == target.row)
+    column = others.filter(each => each.column == target.column)
+    allowed = trial.working.filter(id => (row + column).all(each => now.home(each) != id))
+    expect allowed.has(repair.home)
+
+    var costs = List<(Int, Int)>()
+    for line in [row, column] {
+      sources = line.filter_map(each => now.home(each)?.rack)
+      if sources.size < line.size
+          or line.any(each => stages.get(each) is some(stage) and stage >= repair.stage) {
+        continue
+      }
+
+      for home in allowed {
+        costs.push((trial.rank_of(home, target, now), Set.of(sources + [home.rack]).size - 1))
+      }
+    }
+
+    expect costs.min() == (trial.rank_of(repair.home, target, now), repair.remote_racks().size)
+    now.place(target, repair.home)
+    stages[target] = repair.stage
+  }
+}
+
 test "no other line or home would send less between racks" (racks: Racks, seed: u16) {
-  expect_cheapest(racks, Set(), seed)
+  expect_best_of_all_choices(
+    roomy_trial(racks, failures: 4, spare_count: 0, rack_safe: false, seed)
+  )
 }
 
 test "a spare is chosen whenever one is allowed, and the cheapest of them" (
   racks: Racks,
   seed: u16,
 ) {
-  var rng = random.new(seed)
-  for count in 1..=4 {
-    expect_cheapest(
-      racks,
-      Set.of(List.filled_by(count, at => node(rng.below(racks), 9 + at))),
-      seed,
-    )
+  for spare_count in 1..=4 {
+    expect_best_of_all_choices(roomy_trial(racks, failures: 4, spare_count, rack_safe: false, seed))
   }
 }
 
-fn expect_cheapest(racks: Racks, spares: Set<NodeId>, seed: u16) {
-  var rng = random.new(seed)
-  cluster = Cluster { racks, nodes_per_rack: 18.ceil_div(racks) }
-  shape = Shape { rows: 5, columns: 7 }
-  failed = Set.of(rng.sample(cluster.nodes(), 4))
-  working = cluster.nodes().filter(id => not failed.has(id)) + spares.keys()
-  var grid = random_layout.draw(0, shape, cluster, edit rng)
-  var planner = Planner.new(working, spares)
-  grid.lose(failed)
-
-  // Where each fragment is, and the stage that put it there.
-  var placed = Map<Cell, (NodeId, Size)>()
-  for each in shape.cells(0) {
-    if grid.home(each) is some(id) { placed[each] = (id, 0) }
-  }
-
-  for repair in planner.plan(edit grid) {
-    others = shape.cells(0).filter(each => each != repair.target)
-    row = others.filter(each => each.row == repair.target.row)
-    column = others.filter(each => each.column == repair.target.column)
-    taken = (row + column).filter_map(each => placed.get(each)?.0)
-    allowed = working.filter(id => not taken.has(id))
-    free_spares = allowed.filter(id => spares.has(id))
-    choices = if free_spares.is_empty() { allowed } else { free_spares }
-    expect choices.has(repair.home)
-
-    var costs = List<Size>()
-    for line in [row, column] {
-      if not line.all(each => placed.has(each) and placed[each].1 < repair.stage) { continue }
-      for home in choices {
-        costs.push(Set.of(line.map(each => placed[each].0.rack) + [home.rack]).size - 1)
-      }
-    }
-
-    expect costs.min() == repair.remote_racks().size
-    placed[repair.target] = (repair.home, repair.stage)
-  }
-}
-
-// The same, for homes that are chosen for safety. The layouts run from safe to hopeless.
+// The layouts run from safe to hopeless.
 test "a home is in a safe rack first, then a spare, then in its former rack, and then the cheapest" (
   racks: Racks,
   seed: u16,
 ) {
-  for spare_count in 0..=3 { expect_safest(racks, spare_count, seed) }
-}
-
-fn expect_safest(racks: Racks, spare_count: Size, seed: u16) {
-  var rng = random.new(seed)
-  cluster = Cluster { racks, nodes_per_rack: 18.ceil_div(racks) }
-  first = random_layout.draw(0, Shape { rows: 5, columns: 7 }, cluster, edit rng)
-  failed = Set.of(rng.sample(cluster.nodes(), 5))
-  spares = List.filled_by(spare_count, at => node(rng.below(racks), 9 + at))
-  working = cluster.nodes().filter(id => not failed.has(id)) + spares
-  var now = copy first
-  now.lose(failed)
-
-  var planned = copy now, planner = Planner.new(working, Set.of(spares)), stages = Map<Cell, Size>()
-  for repair in planner.plan(edit planned, :safest(Risks.new(first, failed))) {
-    target = repair.target
-    others = now.shape.cells(0).filter(each => each != target)
-    row = others.filter(each => each.row == target.row)
-    column = others.filter(each => each.column == target.column)
-    var costs = List<(Int, Int)>()
-    for line in [row, column] {
-      sources = line.filter_map(each => now.home(each)?.rack)
-      if sources.size < line.size or line.any(each => stages.get(each) == repair.stage) { continue }
-      for home in working.filter(id => (row + column).all(each => now.home(each) != id)) {
-        risk = risk_of(home, target, first, now, spares)
-        costs.push((risk, Set.of(sources + [home.rack]).size - 1))
-      }
-    }
-
-    risk = risk_of(repair.home, target, first, now, spares)
-    expect costs.min() == (risk, repair.remote_racks().size)
-    now.place(target, repair.home)
-    stages[target] = repair.stage
+  for spare_count in 0..=3 {
+    expect_best_of_all_choices(roomy_trial(racks, failures: 5, spare_count, rack_safe: true, seed))
   }
 }
 
