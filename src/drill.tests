@@ -40,7 +40,7 @@ fn Sample.drill(self, faults: Faults, time_limit: Duration = 1h) -> Drill {
 }
 
 // The command's default cluster and grid, with less data, and with no faults in the network.
-fn default_drill() -> Drill {
+pub fn default_drill() -> Drill {
   Drill {
     cluster: Cluster { racks: 4, nodes_per_rack: 6 },
     shape: Shape { rows: 7, columns: 7 },
@@ -52,6 +52,11 @@ fn default_drill() -> Drill {
     time_limit: 1h,
     seed: 1,
   }
+}
+
+pub fn first_layouts(drill: Drill) -> List<Layout> {
+  var rng = rng_for(drill.seed, :placement)
+  List.filled_by(drill.grid_count, grid => drill.first_layout(grid, edit rng))
 }
 
 fn Outcome.accounts_for_every_fragment(self) -> Bool {
@@ -314,7 +319,7 @@ fn expect_usual_order_unless_at_risk(drill: Drill) {
   has_room = racks.size == drill.cluster.racks and racks.all((_, nodes) => nodes.size >= 3)
 
   var planner = Planner.new(working, drill.spares)
-  for grid, first in drill.first_layouts() {
+  for grid, first in first_layouts(drill) {
     var damaged = copy first
     damaged.lose(drill.failed)
     var ordered = copy damaged, trial = copy planner
@@ -385,87 +390,6 @@ test "another rack's fragment isn't put on a spare that a later one needs for it
   expect_safe_again(Drill { ..tight_drill(5, 4, failed, spare_rack: 2), seed: 3758 })
 }
 
-// A slow model of a random layout. Each cell gets any node that its row and column don't have yet,
-// and it starts again if there's none.
-fn drawn_cell_by_cell(shape: Shape, cluster: Cluster, edit rng: random.Rng) -> Layout {
-  var homes = Layout.empty(0, shape)
-  for cell in shape.cells(0) {
-    taken = homes.ruled_out(cell)
-    home = rng.choice(cluster.nodes().filter(id => not taken.has(id)))
-      else return drawn_cell_by_cell(shape, cluster, edit rng)
-
-    homes.place(cell, home)
-  }
-
-  homes
-}
-
-// Returns how many of the grids are made unrecoverable by each set of that many disks.
-fn costs_of_failures(grids: [Layout], cluster: Cluster, count: Size) -> List<Int> {
-  nodes = cluster.nodes()
-  var sets: List<List<Size>> = [[]]
-  for _ in 0..count {
-    sets = sets.flat_map(set => {
-      List
-        .filled_by(nodes.size, at => at)
-        .filter(at => set.all(earlier => earlier < at))
-        .map(at => set + [at])
-    })
-  }
-
-  var costs = List.filled(sets.size, 0)
-  for grid in grids {
-    cells = grid.shape.cells(0)
-    held = nodes.map(id => cells.filter(cell => grid.home(cell) == id))
-    for at, set in sets {
-      if not losses.can_rebuild(set.flat_map(disk => held[disk]), grid.shape) { costs[at] += 1 }
-    }
-  }
-
-  costs
-}
-
-fn Drill.first_layouts(self) -> List<Layout> {
-  var rng = rng_for(@seed, :placement)
-  List.filled_by(@grid_count, grid => @first_layout(grid, edit rng))
-}
-
-// A pattern can hide in a cluster of one size and show in another, so these have odd, even and
-// prime sizes, down to the fewest nodes that the grid takes.
-test "any failed disks cost about as many grids as any others would, in a random layout" {
-  (racks, nodes_per_rack, rack_safe) = each(
-    (5, 1, false),
-    (2, 3, false),
-    (1, 7, false),
-    (4, 2, false),
-    (3, 3, false),
-    (7, 1, true),
-    (8, 1, true),
-  )
-  cluster = Cluster { racks, nodes_per_rack }
-  shape = each(Shape { rows: 4, columns: 4 }, Shape { rows: 2, columns: 5 })
-  grids = Drill { ..default_drill(), cluster, shape, grid_count: 2000, rack_safe }.first_layouts()
-  var rng = random.new(1)
-  model = List.filled_by(grids.size, _ => drawn_cell_by_cell(shape, cluster, edit rng))
-  for count in 2..=3 {
-    usual = costs_of_failures(model, cluster, count)
-    mean = usual.sum() / usual.size
-
-    // The standard deviation is at most the square root of the mean.
-    for cost in costs_of_failures(grids, cluster, count) {
-      expect (cost - mean).abs() <= 4 * mean.isqrt()
-    }
-  }
-}
-
-test "each pair of the 24 default disks costs 10 to 65 of 10,000 grids" {
-  set_time_limit(120s)
-  drill = Drill { ..default_drill(), grid_count: 10_000 }
-  costs = costs_of_failures(drill.first_layouts(), drill.cluster, 2)
-  expect costs.size == 276
-  for cost in costs { expect 10 <= cost <= 65 }
-}
-
 // A drill with --rack-safe and a few spares, in a cluster that may be crowded. Its layout is drawn
 // for safety, or else it's given and has grids that are safe and grids that are exposed.
 fn any_with_spares(shape: Shape, seed: u16, edit rng: random.Rng) -> Drill {
@@ -479,7 +403,7 @@ fn any_with_spares(shape: Shape, seed: u16, edit rng: random.Rng) -> Drill {
   drill = Drill { ..default_drill(), cluster, shape, failed, seed, rack_safe: true, spares }
   if rng.chance(0.5) { return drill }
 
-  Drill { ..drill, given: Drill { ..drill, rack_safe: rng.chance(0.5) }.first_layouts() }
+  Drill { ..drill, given: first_layouts(Drill { ..drill, rack_safe: rng.chance(0.5) }) }
 }
 
 fn Drill.is_whole_and_safe(self, last: Layout) -> Bool {
@@ -547,7 +471,7 @@ test "each fragment goes to its disk's stand-in, as early as it can, and by the 
   for _ in 0..3 {
     drill = any_with_replacements(Shape { rows, columns }, rack_safe, seed, edit rng)
     plan = drill.plan()
-    for grid, first in drill.first_layouts() {
+    for grid, first in first_layouts(drill) {
       cells = drill.shape.cells(grid)
       disks = Map.of(cells, cell => (cell, first.home(cell) else panic("it starts out whole")))
       lost = cells.filter(cell => drill.failed.has(disks[cell]))

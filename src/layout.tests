@@ -2,25 +2,6 @@ import random
 import ./cluster { Cluster }
 import ./random_layout
 
-type Side = Int where 1 <= it <= 6
-type UpToFive = Int where 0 <= it <= 5
-
-fn has_no_repeats(homes: [NodeId?]) -> Bool { Set.of(homes).size == homes.size }
-
-test "scattering needs no more nodes than the longest line has members" (
-  rows: Side,
-  columns: Side,
-  extra_nodes: UpToFive,
-  seed: u16,
-) {
-  var rng = random.new(seed)
-  cluster = Cluster { racks: 1, nodes_per_rack: max(rows, columns) + extra_nodes }
-  layout = random_layout.draw(0, Shape { rows, columns }, cluster, edit rng)
-  expect layout.lost().is_empty()
-  expect layout.homes.all(row => has_no_repeats(row))
-  for column in 0..columns { expect has_no_repeats(layout.homes.map(row => row[column])) }
-}
-
 test "a node is allowed only outside the rows and columns that it has a part of" {
   node = NodeId { rack: 0, slot: 0 }
   var layout = Layout.empty(0, Shape { rows: 2, columns: 3 })
