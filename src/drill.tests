@@ -78,7 +78,7 @@ test "without faults, a repair sends one piece out of each other rack that it re
   expect_least_traffic(sample.drill(Faults {}))
 }
 
-test "that's so for long lines too, and however many repairs run at once" {
+test "a repair sends one piece out of each other rack, even in long lines and with many at once" {
   expect_least_traffic(Drill {
     ..default_drill(),
     cluster: each(

@@ -36,7 +36,7 @@ test "with no faults, each message arrives once and in time, but not in order" {
   expect numbers.sorted() == List.filled_by(100, number => number) and not numbers.is_sorted()
 }
 
-test "the faults that it counts are those that happen" (faults: Faults) {
+test "the faults that the network counts are those that happen" (faults: Faults) {
   var network = network_with(faults)
   network.send_numbers(100)
   prompt = network.numbers_by(longest_usual_delay)

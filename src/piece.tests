@@ -12,7 +12,7 @@ fn piece_of(positions: [Size]) -> Piece {
   piece
 }
 
-test "the others recreate a member, in any order and however often they come" (
+test "the rest of a line recreates a member, in any order and however often its pieces come" (
   missing: Position,
   arrivals: List<Position>,
 ) {

@@ -90,7 +90,7 @@ test "a drawn grid is rack-safe again once it's restored, if every rack has thre
   }
 }
 
-test "that's so with spares, even if they're among the three" (
+test "a drawn grid is rack-safe again once it's restored, if spares make up each rack's three nodes" (
   rows: LongSide,
   columns: LongSide,
   seed: u16,
@@ -101,7 +101,7 @@ test "that's so with spares, even if they're among the three" (
   }
 }
 
-test "that's so where the homes that were reserved at first would push a fragment off its rack" {
+test "a drawn grid isn't left exposed when a reserved home would push a fragment off its rack" {
   outcome = Drill {
     ..default_drill(),
     cluster: Cluster { racks: 4, nodes_per_rack: 4 },
@@ -115,7 +115,7 @@ test "that's so where the homes that were reserved at first would push a fragmen
 }
 
 // In some of these grids, a fragment that's safe on the spare would take the place of a later one.
-test "every grid ends up safe, and no other fragment could be moved to the spare safely" {
+test "in the fewest racks, a drawn grid ends up safe, and its spare could safely take no more" {
   drill = Drill {
     ..tight_drill(each(3, 5, 7, 9), 4, [node(0, 3), node(1, 1)], spare_rack: 1),
     grid_count: 40,

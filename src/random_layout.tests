@@ -6,7 +6,7 @@ type UpToFive = Int where 0 <= it <= 5
 
 fn has_no_repeats(homes: [NodeId?]) -> Bool { Set.of(homes).size == homes.size }
 
-test "scattering needs no more nodes than the longest line has members" (
+test "the default layout needs no more nodes than the longest line has members" (
   rows: Side,
   columns: Side,
   extra_nodes: UpToFive,

@@ -56,7 +56,7 @@ test "when disks fail in a small cluster, a fragment lacks a home only if no cho
 }
 
 // Here many fragments of one line can be lost, which would take as many failed disks.
-test "that's so for any damage, and any few working nodes" (
+test "for any damage and any few nodes, a fragment lacks a home only if no choices would fit it" (
   rows: SmallSide,
   columns: SmallSide,
   seed: u16,
@@ -116,7 +116,7 @@ test "in a small cluster, a safer home is passed over only if it would cost a re
   }
 }
 
-test "that's so when many fragments of a line compete for a few nodes" (
+test "when a line's fragments compete for few nodes, each gets the safest home that costs no repair" (
   rows: SmallSide,
   columns: SmallSide,
   seed: u16,

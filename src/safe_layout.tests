@@ -33,7 +33,7 @@ test "every shape is drawn soundly, on the fewest racks or more, with any number
   }
 }
 
-test "the grids vary, and each cell is as likely to be on one node as on another" {
+test "rack-safe grids vary, and each cell is as likely to be on one node as on another" {
   cluster = each(
     Cluster { racks: 3, nodes_per_rack: 4 },
     Cluster { racks: 6, nodes_per_rack: 2 },

@@ -90,7 +90,7 @@ test "a repair that was only planned doesn't make its grid safe" with scenarios 
   })
 }
 
-test "every grid that's drawn is rack-safe" with scenarios {
+test "every grid that --rack-safe draws is rack-safe" with scenarios {
   stdout = """
     Failed disks     none
     Lost             0 fragments, 0 bytes

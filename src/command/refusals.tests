@@ -51,7 +51,7 @@ test "a layout is refused if it's faulty or unreadable, or if its shape is given
   })
 }
 
-test "drawing takes more racks than half the longest line, and as many nodes as ever"
+test "--rack-safe needs more racks than half the longest line, and a node for each of its cells"
     with scenarios {
   with_tool(() => {
     for (arguments, racks) in [

@@ -46,7 +46,7 @@ test "a rack is rebuilt over a sound network, with just the traffic that was pla
   })
 }
 
-test "it exits with 1 for each reason that a fragment can stay lost" with scenarios {
+test "the command exits with 1 for each reason that a fragment can stay lost" with scenarios {
   tiny = "--grids 1 --rows 1 --columns 1 --racks 1 --nodes-per-rack 2"
   with_tool(() => {
     for (arguments, line) in [

@@ -87,7 +87,7 @@ test "a spare takes fragments for as long as its rack stays safe" with scenarios
   })
 }
 
-test "if no home is safe, a spare is still first" with scenarios {
+test "with --rack-safe, a spare comes first if no home is safe" with scenarios {
   stdout = """
     grid 0 stage 1: (1,1) to r1n4 by row from r0n1 r1n2
 

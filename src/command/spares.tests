@@ -134,7 +134,8 @@ test "a spare comes first, even if that sends more between racks" with scenarios
   })
 }
 
-test "without it, the spare comes first" with scenarios {
+test "without --rack-safe, a spare comes first even if that leaves the grid exposed"
+    with scenarios {
   stdout = """
     grid 0 stage 1: (0,0) to r1n3 by row from r1n0 r1n1
 
