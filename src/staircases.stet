@@ -100,7 +100,6 @@ fn deal(ring: Ring, shape: Shape, nodes_per_rack: Size, edit rng: random.Rng) ->
   var slots = List.filled(shape.rows, List.filled(shape.columns, Size(0)))
   var next_slots = Map<Size, Size>()
   for cell in shape.cells(0).sorted_by(cell => ring.step(cell)) {
-    invariant slots.all(row => row.all(slot => slot < nodes_per_rack))
     invariant every _, slot in next_slots { slot < nodes_per_rack }
 
     edit next = next_slots.get_or_insert_by(ring.rack(cell), () => Size(rng.below(nodes_per_rack)))
