@@ -22,28 +22,17 @@ None.
 16. When every failed disk is replaced in its own rack, a rack-safe grid is rack-safe again once it's restored, with all its rebuilt fragments on spares.
 
 ## Other rules
-- The parity row and the parity column share a parity fragment of their own, in the corner.
-- Disks fail only before the planning. From then on, only the network is faulty.
-- Messages are lost, duplicated, delayed and reordered. A damaged one counts as lost.
-- A drill is refused for its size only if it has more than 2^48 bytes or nodes.
-- A failed disk takes its node out of service. It's given no new fragments.
-- Parity fragments are rebuilt like any other, and count toward the bytes lost and restored.
-- An unrecoverable grid still gets every repair that's possible in it.
-- Without `--layout` or `--rack-safe`, the first layout is drawn cell by cell at random, and keeps a line's fragments on different nodes, but not in different racks. So losing a rack can make grids unrecoverable. A cluster with fewer nodes than the longest line is refused.
-- A layout that `--rack-safe` draws varies from grid to grid, and favors no single rack or node. A rack holds at most two fragments of a line, and its nodes' shares of a grid differ by at most one.
-- With one node in each rack, `--rack-safe` still takes as many nodes as the longest line. If a cluster is short of both racks and nodes, the refusal names the racks.
-- Exposure is about parity alone. A grid that would only be short of homes after losing a rack isn't exposed to it.
-- A layout file names each node just as the report does, so `r01n0` is refused. Its lines may end in CR LF, and one with only spaces and tabs is blank. The first fault is the one that's reported, and a grid's height is judged after its rows.
-- A repair is planned in the earliest stage that it can be, even if waiting would open a cheaper line.
-- In a small cluster, the planner reserves a home for each repair that its neighbors could otherwise leave with none. Among the other nodes, it prefers the fewest pieces between racks, the least loaded rack link, and the node that has been given the least.
-- With `--rack-safe`, a safe rack, a spare and the fragment's former rack come before those preferences, in that order. A reservation gives way to a safer home, unless the other repairs couldn't all be housed without that node.
-- `--spare` names a rack just as the report does, so `r01` is refused. The order of the options doesn't matter. Spares don't count toward `--fail-random`, or toward the nodes that a first layout takes.
-- A fragment that has a stand-in goes there, even in a grid that's unrecoverable. It's rebuilt from the line that sends less between racks, and from its row on a tie. The preferences are for grids without stand-ins.
-- Without `--rack-safe`, a spare comes before all those preferences, and they then choose among the spares. Fragments choose in the plan's order, so an earlier one can take the only spare that a later one in its line could have used. A reservation gives way to a spare, unless that would break rule 8.
-- Where rule 10 promises that a grid ends up rack-safe, and with spares the usual order of homes would leave it exposed, it's planned again so that each fragment could return to its own rack. A spare then takes another rack's fragment only if its rack would be safe with all its own back too. If the rack needs spares to make up its three nodes, none of its own may still be waiting in that fragment's row or column.
-- Any other grid for which the usual order would break rule 15 gets just the homes that it would have had without `--spare`.
-- A fragment with no allowed home stays lost, and so does any that needs it. They're reported as "short of homes", and not as unrecoverable. That can't happen with as many working nodes as a row and a column have cells between them, which is 13 by default. Where fragments compete for too few homes, the earlier stage wins, and then the earlier row and column.
-- The coordinator is in no rack and never fails, but its messages suffer the same faults.
-- A message takes 1 to 10 ms, and a late one up to a second more. Links have no limit on bandwidth. An unanswered request is repeated every 100 ms or so, until the time limit. Repairs that haven't been stored by then are reported as "out of time".
+- The parity row and the parity column share a parity fragment of their own, in the corner. Parity fragments are rebuilt like any other, and count toward the bytes lost and restored.
+- Disks fail only before the planning, and from then on only the network is faulty. A failed disk takes its node out of service, so it's given no new fragments.
+- A drill is refused as too large only if it has more than 2^48 bytes or nodes. A cluster with fewer nodes than the longest line is refused, and if it's also short of racks for `--rack-safe`, the refusal names the racks. Spares don't count toward those nodes, or toward `--fail-random`.
+- Options and layout files name racks and nodes just as the report does, so `r01` and `r01n0` are refused. The order of the `--spare` options doesn't matter.
+- A layout file's lines may end in CR LF, and one with only spaces and tabs is blank. The first fault is the one that's reported, and a grid's height is judged after its rows.
+- An unrecoverable grid still gets every repair that's possible in it, and no repair waits for a later stage to get a cheaper line.
+- README.md gives the order of homes, apart from these details:
+  - Where fragments compete for too few homes, or for the only spare, the earlier stage wins, and then the earlier row and column.
+  - In a small cluster, a home is reserved for each repair that its neighbors could otherwise leave with none. A reservation gives way to README.md's first three preferences, unless that would break rule 8, but not to traffic or load.
+  - A fragment that goes to its stand-in is rebuilt from the line that sends less between racks, and from its row on a tie.
+  - Where, with spares, the order would break rule 10, the grid is planned again so that each fragment could return to its own rack. A spare then takes another rack's fragment only if its rack would be safe with all its own back too. If the rack needs spares to make up its three nodes, none of its own may still be waiting in that fragment's row or column. Any other grid for which the order would break rule 15 gets just the homes that it would have had without `--spare`.
+- A message takes 1 to 10 ms, a late one takes up to a second more, and a damaged one counts as lost. Links have no limit on bandwidth. An unanswered request is repeated every 100 ms or so, until the time limit, and a repair has finished once its fragment is stored. The coordinator is in no rack and never fails, but its messages suffer the same faults.
 - Traffic counts the bytes of each piece that a node sends, even if it's lost, and not the network's own duplicates. Other messages count as no bytes. A link's traffic is what enters and leaves its rack. Each copy of a duplicated message can count as late.
 - The network's faults never change the data, the layout, the failures or the plan that a seed gives. `--layout` and `--rack-safe` never change which disks fail.
