@@ -58,7 +58,7 @@ A run holds two copies of the data in memory, about 280 bytes more for each frag
 
 Most drills take seconds, but two kinds can take minutes, and print nothing meanwhile:
 
-- A huge grid is slow to plan with `--rack-safe`. Failing a rack under a grid of 2,000 by 2,000 takes about four minutes, where 300 by 300 takes under a second.
+- A huge grid is slow to plan with `--rack-safe`. Failing a rack under a grid of 2,000 by 2,000 takes a few minutes, where 300 by 300 takes under a second.
 - A dead network is slow with a high `--parallel`, as in `--loss 100 --parallel 10000 --grids 1000`, because every retry in the default 24 hours is simulated. A lower `--time-limit` cuts that short.
 
 ## Where the fragments start
